@@ -1,0 +1,84 @@
+// The text inside a balloon: its emphasis, and how many words it has.
+import unicode
+
+// A stretch of text that's lettered in one style.
+pub data Span { text: Text, is_bold: Bool = false, is_italic: Bool = false }
+
+pub type Dialogue { pub readonly as_typed: Text, pub readonly spans: List<Span> }
+
+pub table EmphasisError | message: Str {
+  unclosed              | `this emphasis is never closed. For a plain asterisk, write \*`
+  stray                 | `asterisks have to touch the words they stress. For a plain asterisk, write \*`
+  mid_word              | `emphasis that starts inside a word has to end in it. For a plain asterisk, write \*`
+}
+
+// Reads *italic*, **bold** and ***both***. An asterisk that isn't clearly emphasis is refused,
+// since a guess could drop it from a curse such as "f**k this s**t".
+pub fn parse(text: Str) -> Dialogue {
+  claim if succeeds { result.as_typed == text }
+
+  chars = text.char_list()
+  var spans = List<Span>(), span = Span { text: "" }, began_mid_word = false, at = 0
+  while at < chars.size {
+    if chars[at] == '*' {
+      end = end_of_asterisks(chars, at)
+      next = next_span(span, end - at, chars.get(at - 1), chars.get(end))
+      began_mid_word = opens(span, next) and is_inside_word(chars, at)
+      if not span.text.is_empty() { spans.push(span) }
+      span = next
+      at = end
+      continue
+    }
+
+    if chars[at] == '\\' and chars.get(at + 1) is some('*' | '\\') { at += 1 }
+    if began_mid_word and chars[at].is_space() { fail EmphasisError.mid_word }
+    span.text.push_char(chars[at])
+    at += 1
+  }
+
+  if is_stressed(span) { fail EmphasisError.unclosed }
+  if not span.text.is_empty() { spans.push(span) }
+  Dialogue { as_typed: text, spans }
+}
+
+fn end_of_asterisks(chars: [Char], start: Int) -> Int {
+  var end = start
+  while chars.get(end) is some('*') { end += 1 }
+  end
+}
+
+// Returns the empty span that follows a run of asterisks, given the characters around the run.
+fn next_span(span: Span, asterisks: Int, before: Char?, after: Char?) -> Span {
+  if asterisks > 3 { fail EmphasisError.stray }
+  next = Span {
+    text: "",
+    is_bold: span.is_bold != (asterisks >= 2),
+    is_italic: span.is_italic != (asterisks != 2),
+  }
+
+  if opens(span, next) and not is_ink(after) { fail EmphasisError.stray }
+  if opens(next, span) and not is_ink(before) { fail EmphasisError.stray }
+  next
+}
+
+fn opens(span: Span, next: Span) -> Bool {
+  (next.is_bold and not span.is_bold) or (next.is_italic and not span.is_italic)
+}
+
+fn is_stressed(span: Span) -> Bool { span.is_bold or span.is_italic }
+
+fn is_ink(char: Char?) -> Bool { char is some(c) and not c.is_space() }
+
+fn is_inside_word(chars: [Char], at: Int) -> Bool {
+  chars.get(at - 1) is some(before) and is_word_char(before)
+}
+
+fn is_word_char(c: Char) -> Bool { unicode.is_letter(c) or unicode.is_digit(c) }
+
+// Spaces, dashes and ellipses separate words, and punctuation by itself isn't one.
+pub fn Dialogue.word_count(self) -> Size {
+  spaced = @spans.map(span => span.text).join("").replace("--", " ").replace("...", " ")
+  unicode
+    .split_where(spaced, c => c.is_space() or c is '—' | '–' | '…')
+    .count(piece => piece.chars.any(c => is_word_char(c)))
+}

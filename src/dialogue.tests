@@ -1,0 +1,65 @@
+fn plain(text: Str) -> Span { Span { text } }
+fn bold(text: Str) -> Span { Span { text, is_bold: true } }
+fn italic(text: Str) -> Span { Span { text, is_italic: true } }
+fn both(text: Str) -> Span { Span { text, is_bold: true, is_italic: true } }
+
+test "asterisks mark emphasis" {
+  expect parse("Get **down**, *now*!").spans
+    == [plain("Get "), bold("down"), plain(", "), italic("now"), plain("!")]
+  expect parse("***No way***").spans == [both("No way")]
+  expect parse("*I said **no** twice*").spans == [italic("I said "), both("no"), italic(" twice")]
+  expect parse("un**believ**able, yes").spans == [plain("un"), bold("believ"), plain("able, yes")]
+  expect parse("*a**b**c d*").spans == [italic("a"), both("b"), italic("c d")]
+  expect parse("well--**not now**").spans == [plain("well--"), bold("not now")]
+}
+
+test "a backslash escapes an asterisk or a backslash, and nothing else" {
+  expect parse(`f\*\*k \\ a\b \`).spans == [plain(`f**k \ a\b \`)]
+}
+
+test "asterisks that aren't clearly emphasis are refused" {
+  expect parse("**never closed") fails :unclosed
+  expect parse("**uneven*.") fails :unclosed
+  expect parse(each("5 * 3 * 2", "f*** this s***", "*a *", "****a****", "footnote*")) fails :stray
+  expect parse("f**k this s**t") fails :mid_word
+}
+
+test "words are counted as a reader would count them" {
+  expect parse("Don't touch the well-oiled lamp.").word_count() == 5
+  expect parse("Wait--what...no—no…").word_count() == 4
+  expect parse("un**believ**able").word_count() == 1
+  expect parse("... ?! -- -").word_count() == 0
+  expect parse("Привет,\u{a0}мир 3.14").word_count() == 3
+}
+
+table Style | asterisks: Str | is_bold: Bool | is_italic: Bool {
+  plain     | ""             | false         | false
+  italic    | "*"            | false         | true
+  bold      | "**"           | true          | false
+  both      | "***"          | true          | true
+}
+
+test "each word keeps the style that it was typed in" (styles: List<Style>) {
+  read = parse(styles.map(style => "{style.asterisks}oh{style.asterisks}").join(" "))
+  expect read.word_count() == styles.size
+
+  var found = List<(Bool, Bool)>()
+  for span in read.spans {
+    for _ in span.text.words() { found.push((span.is_bold, span.is_italic)) }
+  }
+
+  expect found == styles.map(style => (style.is_bold, style.is_italic))
+}
+
+table Piece | typed: Str | lettered: Str {
+  letter    | "é"        | "é"
+  space     | " "        | " "
+  asterisk  | "*"        | ""
+  escaped   | `\*`       | "*"
+  backslash | `\\`       | `\`
+}
+
+test "text that's accepted loses nothing but its marks" (pieces: List<Piece>) {
+  read = parse(pieces.map(piece => piece.typed).join("")) catch _ { return }
+  expect read.spans.map(span => span.text).join("") == pieces.map(piece => piece.lettered).join("")
+}
