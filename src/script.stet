@@ -1,0 +1,34 @@
+// A comic script, as the writer meant it, before it has any pages.
+import ./dialogue { Dialogue }
+
+pub data Script { title: Text?, panels: List<Panel> }
+
+pub data Panel {
+  line: Int,  // where its heading is in the script's file
+  scale: Scale = :normal,
+  is_reveal: Bool = false,
+  description: List<Text> = [],
+  balloons: List<Balloon> = [],
+}
+
+// A splash fills a page, and a spread fills two.
+pub type Scale = normal | big | splash | spread
+
+pub data Balloon {
+  speaker: Text?,  // none for a caption or a sound effect that names nobody
+  kind: Kind,
+  notes: List<Text>,  // directions for the letterer, such as "off"
+  dialogue: Dialogue,
+}
+
+pub type Kind = speech | thought | whisper | shout | radio | song | caption | sfx
+
+// The words that count toward the dialogue limit, which are all but the sound effects.
+pub fn Panel.spoken_words(self) -> Size {
+  @balloons.sum(balloon => if balloon.kind is :sfx { 0 } else { balloon.dialogue.word_count() })
+}
+
+pub proof fn description_is_never_counted(a: Panel, b: Panel) {
+  require a.balloons == b.balloons
+  claim a.spoken_words() == b.spoken_words()
+}

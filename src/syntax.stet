@@ -1,0 +1,106 @@
+// Reads one line of a script, without looking at the lines around it.
+import unicode
+import ./script { Kind, Scale }
+
+pub type Line = blank | comment | heading(Heading) | cue(Cue) | prose(Text)
+
+pub data Heading { scale: Scale = :normal, is_reveal: Bool = false }
+
+// The first line of a balloon, such as "@MARA (whisper, off): Over here."
+pub data Cue { speaker: Text?, kind: Kind, notes: List<Text>, text: Text }
+
+pub type Problem = unknown_mark(Text) | two_sizes | bad_cue | two_kinds | control_character
+
+pub fn Problem.message(self) -> Text {
+  match self {
+    :unknown_mark(word) =>
+      "\"{word}\" isn't big, splash, spread or reveal. Description goes on the next line, "
+        + `after a \ if it begins with "Panel"`
+    :two_sizes => "a panel can be only one of big, splash and spread"
+    :bad_cue => "a balloon is written as @NAME: text, or @NAME (type): text"
+    :two_kinds => "a balloon can have only one type"
+    :control_character => "this line has a control character. Save the script as plain text"
+  }
+}
+
+pub fn read_line(line: Str) -> Line {
+  if line.chars.any(c => is_control(c)) { fail Problem.control_character }
+  text = unicode.trim(line)
+  if text.is_empty() { return :blank }
+  if text.starts_with("//") { return :comment }
+  if text.strip_prefix(`\`) is some(rest) {
+    // In a balloon's second line, \* and \\ are the dialogue's own escapes.
+    return :prose(if rest.get(0) is some('*' | '\\') { text } else { rest })
+  }
+
+  if text.strip_prefix("@") is some(rest) { return :cue(read_cue(rest)) }
+
+  // Any line that begins with the word is a heading, so that a mistyped mark is refused, and
+  // doesn't quietly join two panels. In lower case it's likelier to be the end of a sentence.
+  (first_word, rest) = unicode.split_prefix_where(text, c => unicode.is_letter(c))
+  if first_word is "PANEL" | "Panel" { return :heading(read_marks(rest)) }
+  :prose(text)
+}
+
+fn is_control(c: Char) -> Bool { c != '\t' and (Int(c) < 0x20 or 0x7f <= Int(c) <= 0x9f) }
+
+// A writer's own panel number is ignored, since panels are numbered again on each page.
+fn read_marks(text: Str) -> Heading {
+  var heading = Heading {}
+  for word in unicode.split_where(text, c => c.is_space() or is_heading_punctuation(c)) {
+    if word.bytes.all(byte => byte.is_digit()) { continue }
+    mark = word.lower_ascii()
+    if mark == "reveal" {
+      heading.is_reveal = true
+      continue
+    }
+
+    scale = Scale.from_name(mark) else fail Problem.unknown_mark(word)
+    if heading.scale is not :normal { fail Problem.two_sizes }
+    heading.scale = scale
+  }
+
+  heading
+}
+
+fn is_heading_punctuation(c: Char) -> Bool {
+  c is ',' | '.' | ':' | '(' | ')' | '[' | ']' | '-' | '–' | '—'
+}
+
+fn read_cue(line: Str) -> Cue {
+  (name, directions, text) = split_cue(line) else fail Problem.bad_cue
+  if name.is_empty() { fail Problem.bad_cue }
+
+  var kind = unnamed_kind(name), notes = List<Text>()
+  speaker: Text? = if kind is none { name } else { none }
+  for piece in directions.split(',') {
+    direction = unicode.trim(piece)
+    if Kind.from_name(direction.lower_ascii()) is some(named) {
+      if kind is not none { fail Problem.two_kinds }
+      kind = named
+    } else if not direction.is_empty() {
+      notes.push(direction)
+    }
+  }
+
+  Cue { speaker, kind: kind else :speech, notes, text }
+}
+
+// Returns the name, what's in parentheses, and the text. The last two may have colons of their own.
+fn split_cue(line: Str) -> (Str, Str, Str)? {
+  (name, rest) = unicode.split_prefix_where(line, c => c is not ':' | '(')
+  if rest.strip_prefix(":") is some(text) { return (unicode.trim(name), "", unicode.trim(text)) }
+
+  (directions, some(after)) = (try rest.strip_prefix("(")).cut(')') else return none
+  text = try unicode.trim(after).strip_prefix(":")
+  (unicode.trim(name), directions, unicode.trim(text))
+}
+
+// CAPTION and SFX stand where a speaker's name would.
+fn unnamed_kind(name: Str) -> Kind? {
+  match name.lower_ascii() {
+    "caption" => :caption
+    "sfx" => :sfx
+    else => none
+  }
+}
