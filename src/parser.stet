@@ -1,0 +1,137 @@
+// Puts a script's lines together into panels.
+import unicode
+import ./dialogue { EmphasisError }
+import ./script { Balloon, Panel, Script }
+import ./syntax { Cue }
+
+// Every mistake in a script, so that the writer can mend them all at once.
+pub data Mistakes { all: List<Mistake> }
+pub data Mistake { line: Int, problem: Problem }
+
+pub type Problem =
+  | bad_line(syntax.Problem)
+  | bad_emphasis(EmphasisError)
+  | empty_balloon
+  | outside_panel
+  | unclear_continuation
+  | heading_in_balloon
+  | no_panels
+
+pub fn Problem.message(self) -> Text {
+  match self {
+    :bad_line(problem) => problem.message()
+    :bad_emphasis(error) => error.message
+    :empty_balloon => "this balloon has no text"
+    :outside_panel => "only one TITLE: line and // comments can come before the first PANEL"
+    :unclear_continuation =>
+      "indent this line to continue the balloon, or put a blank line above it if it's description"
+    :heading_in_balloon =>
+      `put a blank line above this heading, or a \ before it if it continues the balloon`
+    :no_panels => "the script has no panels. Begin each with a line that says PANEL"
+  }
+}
+
+// A balloon whose text may go on in the next line.
+data OpenBalloon { line: Int, indent: Int, cue: Cue }
+
+type Parser {
+  script: Script = Script { title: none, panels: [] },
+  open: OpenBalloon? = none,
+  mistakes: List<Mistake> = [],
+}
+
+pub fn parse(text: Str) -> Script {
+  var parser = Parser {}
+  for index, line in text.lines() { parser.add_line(index + 1, line) }
+  parser.close_balloon()
+
+  if parser.script.panels.is_empty() and parser.mistakes.is_empty() { parser.refuse(1, :no_panels) }
+  if not parser.mistakes.is_empty() {
+    fail Mistakes { all: parser.mistakes.sorted_by(mistake => mistake.line) }
+  }
+
+  parser.script
+}
+
+fn Parser.add_line(edit self, line: Int, text: Str) {
+  read = syntax.read_line(text) catch problem {
+    @close_balloon()
+    @refuse(line, :bad_line(problem))
+
+    // The lines under a mistyped first heading aren't mistakes too.
+    if @script.panels.is_empty() { @script.panels.push(Panel { line }) }
+    return
+  }
+
+  indent = indent_of(text)
+  match read {
+    :comment => {}
+    :blank => @close_balloon()
+    :heading(heading) => {
+      if @open is some(open) and indent > open.indent { @refuse(line, :heading_in_balloon) }
+      @close_balloon()
+      @script.panels.push(Panel { line, scale: heading.scale, is_reveal: heading.is_reveal })
+    }
+    :cue(cue) => {
+      @close_balloon()
+      @open = OpenBalloon { line, indent, cue }
+    }
+    :prose(prose) => @add_prose(line, indent, prose)
+  }
+}
+
+// In columns, with a tab stop at every eighth.
+fn indent_of(line: Str) -> Int {
+  (spaces, _) = unicode.split_prefix_where(line, c => c.is_space())
+  var columns = 0
+  for c in spaces.chars {
+    columns += if c == '\t' { 8 - columns % 8 } else { 1 }
+  }
+
+  columns
+}
+
+fn Parser.add_prose(edit self, line: Int, indent: Int, prose: Str) {
+  if edit @open is some(open) {
+    // A guess here would either letter description or leave dialogue unlettered.
+    if indent <= open.indent {
+      @close_balloon()
+      return @refuse(line, :unclear_continuation)
+    }
+
+    if not open.cue.text.is_empty() { open.cue.text.push(' ') }
+    open.cue.text.add(prose)
+  } else if edit @script.panels.last() is some(panel) {
+    panel.description.push(prose)
+  } else if @script.title is none and title_in(prose) is some(title) {
+    @script.title = title
+  } else {
+    @refuse(line, :outside_panel)
+  }
+}
+
+fn title_in(prose: Str) -> Str? {
+  (label, some(title)) = prose.cut(':') else return none
+  if label.equals_no_case_ascii("title") and not title.is_blank() {
+    unicode.trim(title)
+  } else {
+    none
+  }
+}
+
+fn Parser.close_balloon(edit self) {
+  OpenBalloon { line, cue, .. } = @open.take() else return
+  if cue.text.is_empty() { return @refuse(line, :empty_balloon) }
+  words = dialogue.parse(cue.text) catch error { return @refuse(line, :bad_emphasis(error)) }
+  edit panel = @script.panels.last() else return @refuse(line, :outside_panel)
+  panel.balloons.push(Balloon {
+    speaker: cue.speaker,
+    kind: cue.kind,
+    notes: cue.notes,
+    dialogue: words,
+  })
+}
+
+fn Parser.refuse(edit self, line: Int, take problem: Problem) {
+  @mistakes.push(Mistake { line, problem })
+}

@@ -1,0 +1,109 @@
+import tasks
+import ./script { Kind, Scale }
+
+const sample = """
+  TITLE: The Keeper
+  // A first draft.
+
+  PANEL big
+  A lighthouse.
+  CLOSE ON: the lamp.
+  @MARA (whisper, off): Is **anyone
+    there**?
+  @SFX: KRAK BOOM
+
+  Rain falls.
+
+  PANEL reveal
+  """
+
+fn mistakes_in(text: Str) -> List<(Int, Problem)> {
+  _ = parse(text) catch e { return e.all.map(mistake => (mistake.line, mistake.problem)) }
+  []
+}
+
+test "a script has a title, and panels with description and balloons" {
+  read = parse(each(sample, "\u{feff}" + sample.replace("\n", "\r\n")))
+  expect read.title == "The Keeper"
+  expect read.panels == [
+    Panel {
+      line: 4,
+      scale: :big,
+      description: ["A lighthouse.", "CLOSE ON: the lamp.", "Rain falls."],
+      balloons: [
+        Balloon {
+          speaker: "MARA",
+          kind: :whisper,
+          notes: ["off"],
+          dialogue: dialogue.parse("Is **anyone there**?"),
+        },
+        Balloon { speaker: none, kind: :sfx, notes: [], dialogue: dialogue.parse("KRAK BOOM") },
+      ],
+    },
+    Panel { line: 13, is_reveal: true },
+  ]
+  expect read.panels[0].spoken_words() == 3
+}
+
+test "a balloon's text may start on the next line, and go on past a comment" {
+  read = parse("PANEL\n  @MARA:\n\tOpen the\n// which?\n    \\PANEL.")
+  expect read.panels.size == 1 and read.panels[0].balloons[0].dialogue.as_typed == "Open the PANEL."
+}
+
+test "every mistake is reported, with its line" {
+  expect mistakes_in("Rain.\n@A: hi\nPANEL\n@A: *oh\nno\n@B:\nPANEL huge\n@A: the\n  PANEL.") == [
+    (1, :outside_panel),
+    (2, :outside_panel),
+    (4, :bad_emphasis(:unclosed)),
+    (5, :unclear_continuation),
+    (6, :empty_balloon),
+    (7, :bad_line(:unknown_mark("huge"))),
+    (9, :heading_in_balloon),
+  ]
+  expect mistakes_in("TITLE: a\nTITLE: b\nPANEL") == [(2, :outside_panel)]
+  expect mistakes_in("PANEL huge\nRain.") == [(1, :bad_line(:unknown_mark("huge")))]
+  expect mistakes_in(each("", "TITLE: Nothing")) == [(1, :no_panels)]
+}
+
+type Entry = description | balloon(Kind) | wrapped_balloon(Kind)
+data Draft { scale: Scale, is_reveal: Bool, entries: List<Entry> }
+
+test "each balloon stays with its panel, and only what's spoken is counted" (drafts: List<Draft>) {
+  if drafts.is_empty() { return }
+  var text = ""
+  for p, draft in drafts {
+    text.add("PANEL {draft.scale.name} {if draft.is_reveal { "reveal" } else { "" }}\n")
+    for e, entry in draft.entries {
+      text.add(match entry {
+        :description => "\nMARA: stands in the rain\n"
+        :balloon(kind) => "@MARA ({kind.name}): p{p} e{e}\n"
+        :wrapped_balloon(kind) => "@MARA ({kind.name}): p{p}\n  e{e}\n"
+      })
+    }
+  }
+
+  panels = parse(text).panels
+  expect panels.size == drafts.size
+  for p, draft in drafts {
+    var expected = List<(Kind, Text)>()
+    for e, entry in draft.entries {
+      if entry is :balloon(kind) | :wrapped_balloon(kind) { expected.push((kind, "p{p} e{e}")) }
+    }
+
+    panel = panels[p]
+    expect panel.scale == draft.scale and panel.is_reveal == draft.is_reveal
+    expect panel.balloons.map(balloon => (balloon.kind, balloon.dialogue.as_typed)) == expected
+    expect panel.description.size == draft.entries.size - expected.size
+    expect panel.spoken_words() == 2 * expected.count(((kind, _)) => kind != :sfx)
+  }
+}
+
+test "a damaged script is read or refused, and never hangs" (position: u16, new_byte: u8?) {
+  var input = copy sample.bytes
+  index = Int(position) % input.size
+  if new_byte is some(byte) { input[index] = byte } else { input.truncate(index) }
+  _ = tasks.isolated(
+    limits: tasks.Limits { cpu: :total(1s), memory: 1 << 28 },
+    () => mistakes_in(input.utf8_lossy()).size,
+  )
+}
