@@ -1,0 +1,73 @@
+// What pages are, and the rules that any division of panels into pages has to follow.
+import ./script { Panel, Scale }
+
+pub type Space = Int where 1 <= it <= 1000
+pub type Positive = Size where it >= 1
+
+pub data Limits {
+  space: Space,     // how many normal panels fill a page
+  words: Positive,  // how many spoken words a page can hold
+}
+
+// All that the planner is told about a panel.
+pub data Footprint { scale: Scale, is_reveal: Bool, words: Size }
+
+pub fn footprint(panel: Panel) -> Footprint {
+  Footprint { scale: panel.scale, is_reveal: panel.is_reveal, words: panel.spoken_words() }
+}
+
+// Holds the panels in first..end. A spread is one Page, which takes two numbers.
+pub data Page { number: Int, first: Size, end: Size }
+
+// A book opens on page 1, which is on the right, so a turn always shows an even page on the left.
+pub fn is_left_hand(page_number: Int) -> Bool {
+  claim result == (page_number % 2 == 0)
+
+  page_number.floor_mod(2) == 0
+}
+
+pub fn pages_taken(scale: Scale) -> Int {
+  if scale is :spread { 2 } else { 1 }
+}
+
+pub fn space_taken(scale: Scale, page_space: Space) -> Int {
+  claim 1 <= result <= 2 * page_space
+  claim if scale is :splash | :spread { result >= page_space }
+
+  match scale {
+    :normal => 1
+    :big => min(max(page_space / 2, 2), page_space)
+    :splash => page_space
+    :spread => 2 * page_space
+  }
+}
+
+// A panel can always have a page to itself. Panels that share one have to be within both limits.
+pub spec fn fits(panels: [Footprint], first: Int, end: Int, limits: Limits) -> Bool {
+  0 <= first < end <= panels.size and (end == first + 1 or is_within(panels[first..end], limits))
+}
+
+pub spec fn is_within(panels: [Footprint], limits: Limits) -> Bool {
+  panels.sum(panel => space_taken(panel.scale, limits.space)) <= limits.space
+    and panels.sum(panel => panel.words) <= limits.words
+}
+
+// Each page fits, and takes up the panels and the numbering where the page before it left off.
+pub spec fn is_division(
+  panels: [Footprint],
+  pages: [Page],
+  limits: Limits,
+  first_page: Int,
+) -> Bool {
+  if pages.size == 0 { return panels.size == 0 }
+  pages[0].first == 0
+    and pages[0].number == first_page
+    and pages[pages.size - 1].end == panels.size
+    and (every page in pages { fits(panels, page.first, page.end, limits) })
+    and (every i in 1..pages.size { follows(panels, pages[i - 1], pages[i]) })
+}
+
+pub spec fn follows(panels: [Footprint], page: Page, next: Page) -> Bool {
+  is_spread = page.first < panels.size and panels[page.first].scale is :spread
+  next.first == page.end and next.number == page.number + if is_spread { 2 } else { 1 }
+}

@@ -1,0 +1,126 @@
+import ./script { Scale }
+
+// Each word is a panel: n, b, s or d for normal, big, splash or double, and then ! for a reveal.
+// Returns each page as its number and its count of panels.
+fn planned(story: Str, first_page: Positive = 1, words_each: Size = 0) -> Text {
+  panels = story.words().map(word => Footprint {
+    scale: match word[0] {
+      'b' => :big
+      's' => :splash
+      'd' => :spread
+      else => :normal
+    },
+    is_reveal: word.ends_with("!"),
+    words: words_each,
+  })
+
+  plan(panels, Limits { space: 6, words: 100 }, first_page)
+    .map(page => "{page.number}:{page.end - page.first}")
+    .join(" ")
+}
+
+test "panels are shared evenly among as few pages as will hold them" {
+  expect planned("") == ""
+  expect planned("n n n n n n") == "1:6"
+  expect planned("n n n n n n n") == "1:4 2:3"
+  expect planned("b b b n n n") == "1:2 2:4"
+  expect planned("n s n") == "1:1 2:1 3:1"
+}
+
+test "the word limit breaks a page only when it's passed" {
+  expect planned("n n n n", words_each: 25) == "1:4"
+  expect planned("n n n n", words_each: 26) == "1:2 2:2"
+  expect planned("n n", words_each: 101) == "1:1 2:1"
+}
+
+test "a scene is stretched to put a reveal or a spread on the left" {
+  expect planned("n n n! n") == "1:2 2:2"
+  expect planned("n n n! n", first_page: 2) == "2:1 3:1 4:2"
+  expect planned("n n n n n n n n n n!") == "1:3 2:3 3:3 4:1"
+  expect planned("n d n n d! n") == "1:1 2:1 4:1 5:1 6:1 8:1"
+}
+
+test "of two reveals that clash the later is misplaced, and doesn't spoil the next" {
+  expect planned("n n! n! s n!") == "1:1 2:2 3:1 4:1"
+}
+
+// The model tries every way to break the story into pages.
+data Score { misplaced: Int, split_spreads: Int, earliness: Int, pages: Int, unevenness: Int }
+Score is Ordered
+
+fn model_score(pages: [List<Footprint>], limits: Limits, first_page: Int) -> Score? {
+  var score = Score { misplaced: 0, split_spreads: 0, earliness: 0, pages: 0, unevenness: 0 }
+  var to_go = pages.sum(page => page.size)
+  for page in pages {
+    is_odd = (first_page + score.pages) % 2 == 1
+    var used = 0, room: Int = limits.space
+    for at, panel in page {
+      if panel.scale is :splash | :spread and page.size > 1 { return none }
+      before = score.misplaced
+      if panel.is_reveal and (at > 0 or is_odd) { score.misplaced += 1 }
+      if panel.scale is :spread and is_odd {
+        score.misplaced += 1
+        score.split_spreads += 1
+      }
+
+      score.earliness += (score.misplaced - before) * to_go
+      to_go -= 1
+      score.pages += if panel.scale is :spread { 2 } else if at == 0 { 1 } else { 0 }
+      used += match panel.scale {
+        :normal => 1
+        :big => [1, 2, 2, 2, 2, 3, 3][room - 1]
+        :splash | :spread => room
+      }
+    }
+
+    if used > room or (page.size > 1 and page.sum(panel => panel.words) > limits.words) {
+      return none
+    }
+
+    score.unevenness += (room - used) * (room - used)
+  }
+
+  score
+}
+
+fn every_division(panels: [Footprint]) -> List<List<List<Footprint>>> {
+  if panels.is_empty() { return [[]] }
+  var all = List<List<List<Footprint>>>()
+  for size in 1..=panels.size {
+    for rest in every_division(panels[size..]) {
+      var pages: List<List<Footprint>> = [copy panels[..size]]
+      pages.extend(rest)
+      all.push(pages)
+    }
+  }
+
+  all
+}
+
+// Most panels are normal, so that there are many ways to divide them.
+table Sketch   | scale: Scale | is_reveal: Bool | words: Size {
+  silent       | :normal      | false           | 0
+  quiet        | :normal      | false           | 2
+  talking      | :normal      | false           | 5
+  speech       | :normal      | false           | 11
+  reveal_small | :normal      | true            | 3
+  big          | :big         | false           | 1
+  reveal_big   | :big         | true            | 0
+  splash       | :splash      | false           | 0
+  spread       | :spread      | false           | 4
+  reveal_wide  | :spread      | true            | 0
+}
+
+type SmallSpace = Int where 1 <= it <= 7
+type Story = List<Sketch> where it.size <= 9
+
+test "no other division is better" (story: Story, space: SmallSpace, starts_left: Bool) {
+  panels = story.map(it => Footprint { scale: it.scale, is_reveal: it.is_reveal, words: it.words })
+  limits = Limits { space, words: 10 }
+  first_page: Positive = if starts_left { 2 } else { 1 }
+  pages = plan(panels, limits, first_page).map(page => copy panels[page.first..page.end])
+
+  expect pages.flat_map(page => page) == panels
+  best = every_division(panels).filter_map(other => model_score(other, limits, first_page)).min()
+  expect best is not none and model_score(pages, limits, first_page) == best
+}
