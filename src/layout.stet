@@ -71,3 +71,15 @@ pub spec fn follows(panels: [Footprint], page: Page, next: Page) -> Bool {
   is_spread = page.first < panels.size and panels[page.first].scale is :spread
   next.first == page.end and next.number == page.number + if is_spread { 2 } else { 1 }
 }
+
+// Counts the reveals that don't open a left-hand page, and the spreads that don't start on one.
+pub spec fn misplaced(panels: [Footprint], pages: [Page]) -> Int {
+  pages.sum(page => misplaced_on(panels, page.first, page.end, page.number % 2 == 0))
+}
+
+pub spec fn misplaced_on(panels: [Footprint], first: Int, end: Int, is_left: Bool) -> Int {
+  if not (0 <= first < end <= panels.size) { return 0 }
+  early_opener = if panels[first].is_reveal and not is_left { 1 } else { 0 }
+  split_spread = if panels[first].scale is :spread and not is_left { 1 } else { 0 }
+  early_opener + split_spread + panels[first + 1..end].count(panel => panel.is_reveal)
+}

@@ -3,7 +3,9 @@
 // All that the earlier pages can do to the later ones is decide whether they start on the left or
 // on the right. So the planner works back from the last panel, and finds for each panel and each
 // side the best page that starts there.
-import ./layout { Footprint, Limits, Page, Positive, fits, follows, is_division }
+import ./layout {
+  Footprint, Limits, Page, Positive, fits, follows, is_division, misplaced, misplaced_on,
+}
 
 // What's wrong with a run of pages, with the most serious fault first.
 data Cost {
@@ -38,8 +40,20 @@ fn Choices.on(self, is_left: Bool) -> Choice {
 
 pub fn plan(panels: [Footprint], limits: Limits, first_page: Positive) -> List<Page> {
   claim is_division(panels, result, limits, first_page)
+  claim every other: List<Page> {
+    if is_division(panels, other, limits, first_page) {
+      misplaced(panels, result) <= misplaced(panels, other)
+    }
+  }
 
   best = best_choices(panels, limits)
+  spec fewest = to_come(best, 0, first_page % 2 == 0)
+  prove every other: List<Page> {
+    if is_division(panels, other, limits, first_page) { fewest <= misplaced(panels, other) }
+  } by {
+    none_is_better(panels, limits, best, other, first_page)
+  }
+
   var pages = List<Page>(), first: Size = 0, number: Int = first_page
   while first < panels.size {
     invariant first <= panels.size
@@ -53,6 +67,7 @@ pub fn plan(panels: [Footprint], limits: Limits, first_page: Positive) -> List<P
 
     invariant every page in pages { fits(panels, page.first, page.end, limits) }
     invariant every i in 1..pages.size { follows(panels, pages[i - 1], pages[i]) }
+    invariant misplaced(panels, pages) + to_come(best, first, number % 2 == 0) == fewest
 
     end = best[first].on(layout.is_left_hand(number)).end
     pages.push(Page { number, first, end })
@@ -65,18 +80,12 @@ pub fn plan(panels: [Footprint], limits: Limits, first_page: Positive) -> List<P
 
 // Has an entry for each panel, and one more for the end of the story, which costs nothing.
 fn best_choices(panels: [Footprint], limits: Limits) -> List<Choices> {
-  claim result.size == panels.size + 1
-  claim every at in 0..panels.size {
-    fits(panels, at, result[at].left.end, limits) and fits(panels, at, result[at].right.end, limits)
-  }
+  claim is_solved(panels, limits, result, 0)
 
   finished = Choice { end: panels.size, cost: Cost {} }
   var best = List.filled(panels.size + 1, Choices { left: finished, right: finished })
   for first in reverse 0..panels.size {
-    invariant best.size == panels.size + 1
-    invariant every at in first..panels.size {
-      fits(panels, at, best[at].left.end, limits) and fits(panels, at, best[at].right.end, limits)
-    }
+    invariant is_solved(panels, limits, best, first)
 
     last_end = furthest_end(panels, first, limits)
     best[first] = Choices {
@@ -92,7 +101,9 @@ fn best_choices(panels: [Footprint], limits: Limits) -> List<Choices> {
 fn furthest_end(panels: [Footprint], first: Size, limits: Limits) -> Size {
   require first < panels.size
   claim first < result <= panels.size
-  claim every end in first + 1..result + 1 { fits(panels, first, end, limits) }
+  claim every end in first + 1..panels.size + 1 {
+    fits(panels, first, end, limits) == (end <= result)
+  }
 
   var space = 0, words = 0
   for at in first..panels.size {
@@ -117,13 +128,25 @@ fn best_page(
   best: [Choices],
 ) -> Choice {
   claim first < result.end <= last_end
+  claim result.cost.misplaced == by_way_of(panels, best, first, result.end, is_left)
+  claim every end in first + 1..last_end + 1 {
+    result.cost.misplaced <= by_way_of(panels, best, first, end, is_left)
+  }
 
   opener = panels[first]
   is_next_left = is_left == (opener.scale is :spread)
   var cost = opening_cost(opener, is_left, panels.size - first), chosen: Choice? = none
   var unused = cost.pages * limits.space
   for at in first..last_end {
-    invariant if chosen is some(choice) { first < choice.end <= at }
+    invariant cost.misplaced == misplaced_on(panels, first, max(at, first + 1), is_left)
+    invariant (chosen is none) == (at == first)
+    invariant if chosen is some(choice) {
+      first < choice.end <= at
+        and choice.cost.misplaced == by_way_of(panels, best, first, choice.end, is_left)
+        and every end in first + 1..at + 1 {
+          choice.cost.misplaced <= by_way_of(panels, best, first, end, is_left)
+        }
+    }
 
     if at > first and panels[at].is_reveal {
       cost.misplaced += 1
@@ -150,5 +173,87 @@ fn opening_cost(opener: Footprint, is_left: Bool, panels_to_go: Int) -> Cost {
     split_spreads,
     earliness: (split_spreads + early_reveals) * panels_to_go,
     pages: layout.pages_taken(opener.scale),
+  }
+}
+
+// The rest is the proof that no other division misplaces fewer panels.
+
+// How many misplacements the table expects from panel `at` to the end.
+spec fn to_come(best: [Choices], at: Int, is_left: Bool) -> Int {
+  if 0 <= at < best.size { best[at].on(is_left).cost.misplaced } else { 0 }
+}
+
+// The same from `first`, if its page stops at `end`.
+spec fn by_way_of(
+  panels: [Footprint],
+  best: [Choices],
+  first: Int,
+  end: Int,
+  is_left: Bool,
+) -> Int {
+  is_spread = 0 <= first < panels.size and panels[first].scale is :spread
+  misplaced_on(panels, first, end, is_left) + to_come(best, end, is_left == is_spread)
+}
+
+spec fn is_best(
+  panels: [Footprint],
+  limits: Limits,
+  best: [Choices],
+  at: Int,
+  is_left: Bool,
+) -> Bool {
+  if not (0 <= at < best.size) { return false }
+  choice = best[at].on(is_left)
+  fits(panels, at, choice.end, limits)
+    and choice.cost.misplaced == by_way_of(panels, best, at, choice.end, is_left)
+    and every end in at + 1..panels.size + 1 {
+      if fits(panels, at, end, limits) {
+        choice.cost.misplaced <= by_way_of(panels, best, at, end, is_left)
+      }
+    }
+}
+
+spec fn is_solved(panels: [Footprint], limits: Limits, best: [Choices], from: Int) -> Bool {
+  best.size == panels.size + 1
+    and to_come(best, panels.size, true) == 0
+    and to_come(best, panels.size, false) == 0
+    and every at in from..panels.size {
+      is_best(panels, limits, best, at, true) and is_best(panels, limits, best, at, false)
+    }
+}
+
+proof fn none_is_better(
+  panels: [Footprint],
+  limits: Limits,
+  best: [Choices],
+  pages: [Page],
+  first_page: Int,
+) {
+  require is_solved(panels, limits, best, 0)
+  claim if is_division(panels, pages, limits, first_page) {
+    to_come(best, 0, first_page % 2 == 0) <= misplaced(panels, pages)
+  }
+
+  if pages.size > 0 and is_division(panels, pages, limits, first_page) {
+    no_ending_is_better(panels, limits, best, pages, first_page, 0)
+  }
+}
+
+proof fn no_ending_is_better(
+  panels: [Footprint],
+  limits: Limits,
+  best: [Choices],
+  pages: [Page],
+  first_page: Int,
+  from: Int,
+) {
+  require is_solved(panels, limits, best, 0), is_division(panels, pages, limits, first_page)
+  require 0 <= from < pages.size
+  decreases pages.size - from
+  claim to_come(best, pages[from].first, pages[from].number % 2 == 0)
+    <= misplaced(panels, pages[from..])
+
+  if from + 1 < pages.size {
+    no_ending_is_better(panels, limits, best, pages, first_page, from + 1)
   }
 }
