@@ -1,0 +1,141 @@
+// The script in its pages, with the conflicts that the planner couldn't avoid.
+import ./layout { Footprint, Limits, Positive }
+import ./planner
+import ./script { Panel, Script }
+
+pub data Book { title: Text?, limits: Limits, pages: List<Page> }
+
+// A spread is one Page, which takes two numbers.
+pub data Page { number: Int, panels: List<Placed> }
+
+pub data Placed { panel: Panel, conflicts: List<Conflict> }
+
+pub type Conflict = early_reveal | split_spread | too_many_words
+
+pub fn paginate(script: Script, limits: Limits, first_page: Positive) -> Book {
+  // No panel is lost, repeated, moved or changed, so each still has its own balloons.
+  claim result.pages.flat_map(page => panels_on(page)) == script.panels
+  claim every page in result.pages {
+    is_honest(page, limits) and keeps_limits(panels_on(page), limits)
+  }
+
+  claim is_numbered(result.pages, first_page)
+
+  footprints = script.panels.map(panel => layout.footprint(panel))
+  planned = planner.plan(footprints, limits, first_page)
+  var pages = List<Page>()
+  for at, page in planned {
+    invariant pages.flat_map(done => panels_on(done))
+      == script.panels[..if at == 0 { 0 } else { planned[at - 1].end }]
+    invariant every done in pages {
+      is_honest(done, limits) and keeps_limits(panels_on(done), limits)
+    }
+
+    invariant pages.size == at and every i in 0..at {
+      pages[i].number == planned[i].number
+        and panels_on(pages[i]) == script.panels[planned[i].first..planned[i].end]
+    }
+
+    proof fitting_keeps_limits(script.panels, footprints, page.first, page.end, limits)
+    pages.push(fill_page(page.number, script.panels[page.first..page.end], limits))
+  }
+
+  Book { title: script.title, limits, pages }
+}
+
+spec fn panels_on(page: Page) -> [Panel] { page.panels.map(placed => placed.panel) }
+
+// A panel that's alone may pass the word limit, and `is_honest` says that it's then marked.
+spec fn keeps_limits(panels: [Panel], limits: Limits) -> Bool {
+  if panels.size <= 1 { return panels.size == 1 }
+  panels.sum(panel => layout.space_taken(panel.scale, limits.space)) <= limits.space
+    and panels.sum(panel => panel.spoken_words()) <= limits.words
+    and every panel in panels { panel.scale is :normal | :big }
+}
+
+// No number is skipped or used twice, so an even page really is on the left.
+spec fn is_numbered(pages: [Page], first_page: Int) -> Bool {
+  every i in 0..pages.size {
+    pages[i].number == if i == 0 { first_page } else { number_after(pages[i - 1]) }
+  }
+}
+
+spec fn number_after(page: Page) -> Int {
+  page.number
+    + if page.panels.first() is some(opener) and opener.panel.scale is :spread { 2 } else { 1 }
+}
+
+// A panel is marked with a conflict exactly when it has one.
+spec fn is_honest(page: Page, limits: Limits) -> Bool {
+  every at, placed in page.panels {
+    follows_turn = at == 0 and page.number % 2 == 0
+    is_spread = placed.panel.scale is :spread
+    allowed = if is_spread { 2 * limits.words } else { limits.words }
+    placed.conflicts.has(:early_reveal) == (placed.panel.is_reveal and not follows_turn)
+      and placed.conflicts.has(:split_spread) == (is_spread and not follows_turn)
+      and placed.conflicts.has(:too_many_words) == (placed.panel.spoken_words() > allowed)
+  }
+}
+
+fn fill_page(number: Int, panels: [Panel], limits: Limits) -> Page {
+  claim result.number == number and panels_on(result) == panels
+  claim is_honest(result, limits)
+
+  var placed = List<Placed>()
+  for at, panel in panels {
+    follows_turn = at == 0 and layout.is_left_hand(number)
+    placed.push(Placed { panel, conflicts: conflicts_of(panel, follows_turn, limits) })
+  }
+
+  Page { number, panels: placed }
+}
+
+fn conflicts_of(panel: Panel, follows_turn: Bool, limits: Limits) -> List<Conflict> {
+  var conflicts = List<Conflict>()
+  if panel.is_reveal and not follows_turn { conflicts.push(:early_reveal) }
+  if panel.scale is :spread and not follows_turn { conflicts.push(:split_spread) }
+  if panel.spoken_words() > words_allowed(panel, limits) { conflicts.push(:too_many_words) }
+  conflicts
+}
+
+// For a panel that has its page or its spread to itself.
+pub fn words_allowed(panel: Panel, limits: Limits) -> Int {
+  limits.words * layout.pages_taken(panel.scale)
+}
+
+// The limits that the planner kept for the footprints hold for the panels themselves.
+proof fn fitting_keeps_limits(
+  panels: [Panel],
+  footprints: [Footprint],
+  first: Int,
+  end: Int,
+  limits: Limits,
+) {
+  require footprints.size == panels.size, layout.fits(footprints, first, end, limits)
+  require every i in 0..panels.size {
+    footprints[i].scale == panels[i].scale and footprints[i].words == panels[i].spoken_words()
+  }
+
+  claim keeps_limits(panels[first..end], limits)
+
+  sums_agree(panels[first..end], footprints[first..end], limits)
+}
+
+proof fn sums_agree(panels: [Panel], footprints: [Footprint], limits: Limits) {
+  require footprints.size == panels.size
+  require every i in 0..panels.size {
+    footprints[i].scale == panels[i].scale and footprints[i].words == panels[i].spoken_words()
+  }
+
+  decreases panels.size
+
+  spec space = panels.sum(panel => layout.space_taken(panel.scale, limits.space))
+  claim space == footprints.sum(panel => layout.space_taken(panel.scale, limits.space))
+  claim panels.sum(panel => panel.spoken_words()) == footprints.sum(panel => panel.words)
+  claim space >= panels.size
+  claim every panel in panels {
+    space >= layout.space_taken(panel.scale, limits.space) + panels.size - 1
+  }
+
+  if panels.size > 0 { sums_agree(panels[1..], footprints[1..], limits) }
+}
