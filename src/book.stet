@@ -12,6 +12,10 @@ pub data Placed { panel: Panel, conflicts: List<Conflict> }
 
 pub type Conflict = early_reveal | split_spread | too_many_words
 
+pub fn Page.is_spread(self) -> Bool { @panels.any(placed => placed.panel.scale is :spread) }
+
+pub fn Page.spoken_words(self) -> Int { @panels.sum(placed => placed.panel.spoken_words()) }
+
 pub fn paginate(script: Script, limits: Limits, first_page: Positive) -> Book {
   // No panel is lost, repeated, moved or changed, so each still has its own balloons.
   claim result.pages.flat_map(page => panels_on(page)) == script.panels

@@ -9,6 +9,7 @@ pub data Mistakes { all: List<Mistake> }
 pub data Mistake { line: Int, problem: Problem }
 
 pub type Problem =
+  | not_utf8
   | bad_line(syntax.Problem)
   | bad_emphasis(EmphasisError)
   | empty_balloon
@@ -19,6 +20,7 @@ pub type Problem =
 
 pub fn Problem.message(self) -> Text {
   match self {
+    :not_utf8 => "this line isn't UTF-8. Save the script as plain text in that encoding"
     :bad_line(problem) => problem.message()
     :bad_emphasis(error) => error.message
     :empty_balloon => "this balloon has no text"
@@ -40,7 +42,13 @@ type Parser {
   mistakes: List<Mistake> = [],
 }
 
-pub fn parse(text: Str) -> Script {
+pub fn parse(input: [u8]) -> Script {
+  text = input.utf8() else {
+    index = input.split('\n').list().find_where(line => line.utf8() is none)
+      else panic("some line has the bad bytes")
+    fail Mistakes { all: [Mistake { line: index + 1, problem: :not_utf8 }] }
+  }
+
   var parser = Parser {}
   for index, line in text.lines() { parser.add_line(index + 1, line) }
   parser.close_balloon()

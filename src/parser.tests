@@ -17,8 +17,8 @@ const sample = """
   PANEL reveal
   """
 
-fn mistakes_in(text: Str) -> List<(Int, Problem)> {
-  _ = parse(text) catch e { return e.all.map(mistake => (mistake.line, mistake.problem)) }
+fn mistakes_in(input: [u8]) -> List<(Int, Problem)> {
+  _ = parse(input) catch e { return e.all.map(mistake => (mistake.line, mistake.problem)) }
   []
 }
 
@@ -104,6 +104,6 @@ test "a damaged script is read or refused, and never hangs" (position: u16, new_
   if new_byte is some(byte) { input[index] = byte } else { input.truncate(index) }
   _ = tasks.isolated(
     limits: tasks.Limits { cpu: :total(1s), memory: 1 << 28 },
-    () => mistakes_in(input.utf8_lossy()).size,
+    () => mistakes_in(input).size,
   )
 }

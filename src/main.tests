@@ -1,0 +1,103 @@
+// These tests run the real main on a simulated machine.
+import server/scenarios { CommandResult, run_command, write_file }
+
+const story = """
+  TITLE: The Door
+  PANEL big
+  A cellar door.
+  @MARA (whisper, off): Is **anyone** there?
+  @SFX: KREEE
+
+  PANEL
+  @CAPTION: She *knew* better.
+  PANEL spread reveal
+  An ocean, indoors.
+  @JON (shout): ***Run!***
+  PANEL
+  """
+
+const story_plan = """
+  Page  Side    Line  Words  Panels
+     1  right      2      6  [big] [ ]
+   2-3  facing     9      1  [spread reveal]
+     4  left      12      0  [ ]
+
+  4 pages, 4 panels, 0 conflicts
+
+  """
+
+fn with_tool(scene: fn()) {
+  scenarios.run(main, autostart: false, files: [("story", story)], scene)
+}
+
+test "the plan is printed for a file or for standard input" with scenarios {
+  with_tool(() => {
+    expect run_command("story") == CommandResult { stdout: story_plan }
+    expect run_command("-", input: story) == CommandResult { stdout: story_plan }
+  })
+}
+
+test "each option changes the plan" with scenarios {
+  with_tool(() => {
+    five = "PANEL\n@A: one two\n".repeat(5)
+    expect run_command("-", input: five).stdout.ends_with("1 page, 5 panels, 0 conflicts\n")
+    expect run_command("- --space 2", input: five).stdout
+      .ends_with("3 pages, 5 panels, 0 conflicts\n")
+    expect run_command("- --words 3", input: five).stdout
+      .ends_with("5 pages, 5 panels, 0 conflicts\n")
+    expect run_command("- --first-page 8", input: five).stdout.contains("   8  left ")
+  })
+}
+
+test "conflicts are reported with their lines, and exit with 1" with scenarios {
+  with_tool(() => {
+    result = run_command(
+      "- --words 1",
+      input: "PANEL spread reveal\nPANEL\n@A: a b\nPANEL reveal\nPANEL reveal",
+    )
+    expect result.exit_code == 1
+    expect result.stdout == """
+      Page  Side   Line  Words  Panels
+       1-2  split     1      0  [spread reveal]!
+         3  right     2      2  [ ]!
+         4  left      4      0  [reveal] [reveal]!
+
+      4 pages, 4 panels, 4 conflicts
+
+      """
+    expect result.stderr == """
+      -:1: conflict: this reveal opens page 1, a right-hand page, so no page turn hides it
+      -:1: conflict: this spread is on pages 1 and 2, which don't face each other
+      -:2: conflict: this panel has 2 spoken words by itself, and the limit is 1
+      -:5: conflict: this reveal is panel 2 of page 4, so no page turn hides it
+
+      """
+  })
+}
+
+fn refused(stderr: Str) -> CommandResult { CommandResult { exit_code: 2, stderr } }
+
+test "a script that can't be read exits with 2" with scenarios {
+  with_tool(() => {
+    expect run_command("nothing") == refused("pageturn: nothing: no such file or folder\n")
+    expect run_command("-", input: "PANEL big splash\n@A:") == refused(
+      "-:1: error: a panel can be only one of big, splash and spread\n"
+        + "-:2: error: this balloon has no text\n"
+    )
+
+    latin_1: List<u8> = ['P', '\n', 0xe9]
+    write_file("old", latin_1)
+    expect run_command("old") == refused(
+      "old:2: error: this line isn't UTF-8. Save the script as plain text in that encoding\n"
+    )
+  })
+}
+
+test "an option that's out of range exits with 2" with scenarios {
+  with_tool(() => {
+    for option in ["--space 0", "--space 1001", "--words 0", "--words x", "--first-page 0"] {
+      result = run_command("story {option}")
+      expect result.exit_code == 2 and result.stdout == ""
+    }
+  })
+}

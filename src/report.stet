@@ -1,0 +1,56 @@
+// What the writer sees in the terminal: the plan, and remarks about lines of the script.
+import unicode
+import ./book { Book, Page }
+import ./wording
+
+pub data Remark { line: Int, message: Text }
+
+// A row for each page. Each panel is a box, with a ! after it if it has a conflict.
+pub fn page_plan(book: Book) -> Text {
+  var rows: List<List<Text>> = [["Page", "Side", "Line", "Words", "Panels"]]
+  for page in book.pages {
+    rows.push([
+      wording.page_numbers(page),
+      wording.side(page),
+      "{page.panels[0].panel.line}",
+      "{page.spoken_words()}",
+      thumbnail(page),
+    ])
+  }
+
+  unicode.format_table(rows, [:right, :left, :right, :right]) + "\n{totals(book)}\n"
+}
+
+fn thumbnail(page: Page) -> Text {
+  page.panels
+    .map(placed => {
+      marks = wording.marks(placed.panel)
+      flag = if placed.conflicts.is_empty() { "" } else { "!" }
+      if marks.is_empty() { "[ ]{flag}" } else { "[{marks}]{flag}" }
+    })
+    .join(" ")
+}
+
+fn totals(book: Book) -> Text {
+  pages = book.pages.sum(page => if page.is_spread() { 2 } else { 1 })
+  panels = book.pages.sum(page => page.panels.size)
+  conflict_count = conflicts(book).size
+  "{pages.with_noun("page")}, {panels.with_noun("panel")}, {conflict_count.with_noun("conflict")}"
+}
+
+pub fn conflicts(book: Book) -> List<Remark> {
+  // Each conflict gets a remark.
+  claim result.size == book.pages.sum(page => page.panels.sum(placed => placed.conflicts.size))
+
+  var remarks = List<Remark>()
+  for page in book.pages {
+    for at, placed in page.panels {
+      for conflict in placed.conflicts {
+        message = wording.explain(conflict, page, at, book.limits)
+        remarks.push(Remark { line: placed.panel.line, message })
+      }
+    }
+  }
+
+  remarks
+}
