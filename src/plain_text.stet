@@ -1,0 +1,20 @@
+// Shows a document as plain text. Dialogue is left as it was typed, asterisks and all, and isn't
+// wrapped, so that a letterer can copy a balloon in one piece.
+import ./documents { Document }
+
+const key = `In balloons: *italic*, **bold**, ***both***. \* is an asterisk, and \\ a backslash.`
+
+pub fn render(document: Document) -> Text {
+  var text = "{document.title}\n{key}\n"
+  for block in document.blocks {
+    text.add(match block {
+      :page(heading) => "\n\n{heading}\n{"=".repeat(heading.size)}\n"
+      :panel(heading) => "\n{heading}\n"
+      :conflict(message) => "  !! CONFLICT: {message}\n"
+      :remark(line) | :description(line) => "  {line}\n"
+      :balloon(balloon) => "    {balloon.number}. {balloon.label}: {balloon.dialogue.as_typed}\n"
+    })
+  }
+
+  text
+}
