@@ -1,20 +1,23 @@
 // pageturn SCRIPT [options]
 import cli
 import io
-import ./book
+import ./book { Book }
+import ./documents { Audience }
 import ./layout { Limits, Positive, Space }
 import ./parser
+import ./plain_text
 import ./report
 
 // Divides a comic script into pages, so that reveals follow a page turn and spreads face.
 data Options {
   script: cli.FileOrDash,
+  out: cli.File?,            // write the artist's script and the lettering list in this folder
   space: Space = 6,          // how many normal panels fill a page
   words: Positive = 150,     // the most spoken words on a page
   first_page: Positive = 1,  // the story's first page. Odd pages are on the right
 }
 
-Options is cli.Cli { script as "SCRIPT" }
+Options is cli.Cli { script as "SCRIPT", out as "-o --out FOLDER" }
 
 table Outcome | exit_code: u8 {
   planned     | 0
@@ -29,6 +32,9 @@ fn main() -> u8 {
 }
 
 fn run(options: Options) -> Outcome {
+  // A script without conflicts is the only kind that exits with 0.
+  claim if result is :planned { report.conflicts returned [] }
+
   input = io.reader_or_stdin(options.script.path()).read_all() catch e {
     return give_up(:bad_input, e)
   }
@@ -43,11 +49,40 @@ fn run(options: Options) -> Outcome {
 
   limits = Limits { space: options.space, words: options.words }
   planned = book.paginate(script, limits, options.first_page)
-  io.write_stdout(report.page_plan(planned)) catch e { return give_up(:lost_output, e) }
+  if options.out is some(folder) {
+    is_in_the_way = would_replace_script(options, folder.path()) catch e {
+      return give_up(:lost_output, e)
+    }
 
+    if is_in_the_way {
+      io.print_error("pageturn: a document would replace the script. Choose another --out")
+      return :bad_input
+    }
+
+    save_documents(planned, folder.path()) catch e { return give_up(:lost_output, e) }
+  }
+
+  io.write_stdout(report.page_plan(planned)) catch e { return give_up(:lost_output, e) }
   conflicts = report.conflicts(planned)
   for conflict in conflicts { tell(options, conflict.line, "conflict", conflict.message) }
   if conflicts.is_empty() { :planned } else { :conflicts }
+}
+
+fn document_path(folder: Path, audience: Audience) -> Path { "{folder}/{audience.file_stem}.txt" }
+
+fn would_replace_script(options: Options, folder: Path) -> Bool {
+  script = options.script.path() else return false
+  Audience.all.any(audience => io.is_same_file(script, document_path(folder, audience)))
+}
+
+fn save_documents(planned: Book, folder: Path) {
+  io.make_folders(folder)
+  for audience in Audience.all {
+    io.save(
+      document_path(folder, audience),
+      plain_text.render(documents.compose(planned, audience)),
+    )
+  }
 }
 
 // Uses the FILE:LINE form that editors can jump to.

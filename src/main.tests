@@ -1,5 +1,5 @@
 // These tests run the real main on a simulated machine.
-import server/scenarios { CommandResult, run_command, write_file }
+import server/scenarios { CommandResult, read_file, run_command, write_file }
 
 const story = """
   TITLE: The Door
@@ -99,5 +99,45 @@ test "an option that's out of range exits with 2" with scenarios {
       result = run_command("story {option}")
       expect result.exit_code == 2 and result.stdout == ""
     }
+  })
+}
+
+fn saved(path: Str) -> Text { read_file(path) else panic("the file was written") }
+
+test "--out writes both documents, with the same balloon numbers" with scenarios {
+  with_tool(() => {
+    expect run_command("story --out issue/1") == CommandResult { stdout: story_plan }
+    artist = saved("issue/1/artist-script.txt")
+    lettering = saved("issue/1/lettering-list.txt")
+    expect artist.contains("A cellar door.") and not lettering.contains("A cellar door.")
+    for text in [artist, lettering] { expect text.contains("    3. CAPTION: She *knew* better.\n") }
+  })
+}
+
+test "a conflict still gets documents, and a mistake leaves the old ones alone" with scenarios {
+  with_tool(() => {
+    expect run_command("- -o out", input: "PANEL reveal").exit_code == 1
+    before = saved("out/artist-script.txt")
+    expect before.contains("CONFLICT")
+    expect run_command("- -o out", input: "PANEL revael").exit_code == 2
+    expect saved("out/artist-script.txt") == before
+  })
+}
+
+test "a document never replaces the script" with scenarios {
+  with_tool(() => {
+    write_file("lettering-list.txt", story)
+    expect run_command("lettering-list.txt -o .")
+      == refused("pageturn: a document would replace the script. Choose another --out\n")
+    expect saved("lettering-list.txt") == story and read_file("artist-script.txt") is none
+  })
+}
+
+test "a document that can't be saved exits with 3" with scenarios {
+  with_tool(() => {
+    expect run_command("story -o story").exit_code == 3
+    write_file("out/lettering-list.txt/other", "")
+    result = run_command("story -o out")
+    expect result.exit_code == 3 and result.stderr.contains("lettering-list.txt")
   })
 }
