@@ -7,15 +7,17 @@ import ./layout { Limits, Positive, Space }
 import ./parser
 import ./plain_text
 import ./report
+import ./web_page
 
 // Divides a comic script into pages, so that reveals follow a page turn and spreads face.
 data Options {
   script: cli.FileOrDash,
   out: cli.File?,            // write the artist's script and the lettering list in this folder
+  html: Bool,                // write them as HTML, with real bold and italic
   space: Space = 6,          // how many normal panels fill a page
   words: Positive = 150,     // the most spoken words on a page
   first_page: Positive = 1,  // the story's first page. Odd pages are on the right
-}
+} where out is not none or not html, "--html needs --out"
 
 Options is cli.Cli { script as "SCRIPT", out as "-o --out FOLDER" }
 
@@ -59,7 +61,7 @@ fn run(options: Options) -> Outcome {
       return :bad_input
     }
 
-    save_documents(planned, folder.path()) catch e { return give_up(:lost_output, e) }
+    save_documents(options, planned, folder.path()) catch e { return give_up(:lost_output, e) }
   }
 
   io.write_stdout(report.page_plan(planned)) catch e { return give_up(:lost_output, e) }
@@ -68,20 +70,22 @@ fn run(options: Options) -> Outcome {
   if conflicts.is_empty() { :planned } else { :conflicts }
 }
 
-fn document_path(folder: Path, audience: Audience) -> Path { "{folder}/{audience.file_stem}.txt" }
+fn document_path(options: Options, folder: Path, audience: Audience) -> Path {
+  extension = if options.html { "html" } else { "txt" }
+  "{folder}/{audience.file_stem}.{extension}"
+}
 
 fn would_replace_script(options: Options, folder: Path) -> Bool {
   script = options.script.path() else return false
-  Audience.all.any(audience => io.is_same_file(script, document_path(folder, audience)))
+  Audience.all.any(audience => io.is_same_file(script, document_path(options, folder, audience)))
 }
 
-fn save_documents(planned: Book, folder: Path) {
+fn save_documents(options: Options, planned: Book, folder: Path) {
   io.make_folders(folder)
   for audience in Audience.all {
-    io.save(
-      document_path(folder, audience),
-      plain_text.render(documents.compose(planned, audience)),
-    )
+    document = documents.compose(planned, audience)
+    text = if options.html { web_page.render(document) } else { plain_text.render(document) }
+    io.save(document_path(options, folder, audience), text)
   }
 }
 

@@ -141,3 +141,15 @@ test "a document that can't be saved exits with 3" with scenarios {
     expect result.exit_code == 3 and result.stderr.contains("lettering-list.txt")
   })
 }
+
+test "--html writes web pages, and needs a folder" with scenarios {
+  with_tool(() => {
+    expect run_command("story --html -o out") == CommandResult { stdout: story_plan }
+    for name in ["out/artist-script.html", "out/lettering-list.html"] {
+      expect saved(name).contains("Is <b>anyone</b> there?")
+    }
+
+    result = run_command("story --html")
+    expect result.exit_code == 2 and result.stderr.contains("--html needs --out")
+  })
+}
