@@ -67,6 +67,10 @@ fn run(options: Options) -> Outcome {
   io.write_stdout(report.page_plan(planned)) catch e { return give_up(:lost_output, e) }
   conflicts = report.conflicts(planned)
   for conflict in conflicts { tell(options, conflict.line, "conflict", conflict.message) }
+  for hint in report.hints(script, limits, options.first_page) {
+    tell(options, hint.line, "hint", hint.message)
+  }
+
   if conflicts.is_empty() { :planned } else { :conflicts }
 }
 

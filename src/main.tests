@@ -70,6 +70,9 @@ test "conflicts are reported with their lines, and exit with 1" with scenarios {
       -:1: conflict: this spread is on pages 1 and 2, which don't face each other
       -:2: conflict: this panel has 2 spoken words by itself, and the limit is 1
       -:5: conflict: this reveal is panel 2 of page 4, so no page turn hides it
+      -:1: hint: add a panel just before this one, to make room for a page turn
+      -:4: hint: add a panel just before this one, to make room for a page turn
+      -:5: hint: add a panel just before this one, to make room for a page turn
 
       """
   })

@@ -1,6 +1,9 @@
 // What the writer sees in the terminal: the plan, and remarks about lines of the script.
 import unicode
+import ./advice
 import ./book { Book, Page }
+import ./layout { Limits, Positive }
+import ./script { Script }
 import ./wording
 
 pub data Remark { line: Int, message: Text }
@@ -53,4 +56,12 @@ pub fn conflicts(book: Book) -> List<Remark> {
   }
 
   remarks
+}
+
+pub fn hints(script: Script, limits: Limits, first_page: Positive) -> List<Remark> {
+  footprints = script.panels.map(panel => layout.footprint(panel))
+  advice.gaps(footprints, limits, first_page).map(at => Remark {
+    line: script.panels[at].line,
+    message: "add a panel just before this one, to make room for a page turn",
+  })
 }

@@ -1,0 +1,29 @@
+// Finds where one more panel would clear the conflicts of reveals and spreads.
+//
+// The panels between one reveal or spread and the next have to end on a right-hand page. Try them
+// at one to a page. If that ends on the wrong side, letting any two of them share a page mends it,
+// so they only need another panel if no two can.
+import ./layout { Footprint, Limits, Positive }
+
+// Returns the positions of the panels that each need a new one just before them.
+pub fn gaps(panels: [Footprint], limits: Limits, first_page: Positive) -> List<Size> {
+  var found = List<Size>(), is_left = layout.is_left_hand(first_page), can_shrink = false
+  for at, panel in panels {
+    if panel.is_reveal or panel.scale is :spread {
+      if not is_left and not can_shrink { found.push(at) }
+      is_left = true
+      can_shrink = false
+    } else if at > 0 and can_share(panels[at - 1], panel, limits) {
+      can_shrink = true
+    }
+
+    if panel.scale is not :spread { is_left = not is_left }
+  }
+
+  found
+}
+
+fn can_share(a: Footprint, b: Footprint, limits: Limits) -> Bool {
+  space = layout.space_taken(a.scale, limits.space) + layout.space_taken(b.scale, limits.space)
+  space <= limits.space and a.words + b.words <= limits.words
+}
