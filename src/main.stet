@@ -6,7 +6,8 @@ import ./documents { Audience }
 import ./layout { Limits, Positive, Space }
 import ./parser
 import ./plain_text
-import ./report
+import ./report { Remark }
+import ./warnings
 import ./web_page
 
 // Divides a comic script into pages, so that reveals follow a page turn and spreads face.
@@ -42,10 +43,7 @@ fn run(options: Options) -> Outcome {
   }
 
   script = parser.parse(input) catch mistakes {
-    for mistake in mistakes.all {
-      tell(options, mistake.line, "error", mistake.problem.message())
-    }
-
+    tell(options, "error", report.errors(mistakes))
     return :bad_input
   }
 
@@ -66,11 +64,9 @@ fn run(options: Options) -> Outcome {
 
   io.write_stdout(report.page_plan(planned)) catch e { return give_up(:lost_output, e) }
   conflicts = report.conflicts(planned)
-  for conflict in conflicts { tell(options, conflict.line, "conflict", conflict.message) }
-  for hint in report.hints(script, limits, options.first_page) {
-    tell(options, hint.line, "hint", hint.message)
-  }
-
+  tell(options, "warning", warnings.find(input.utf8_lossy(), script))
+  tell(options, "conflict", conflicts)
+  tell(options, "hint", report.hints(script, limits, options.first_page))
   if conflicts.is_empty() { :planned } else { :conflicts }
 }
 
@@ -94,8 +90,10 @@ fn save_documents(options: Options, planned: Book, folder: Path) {
 }
 
 // Uses the FILE:LINE form that editors can jump to.
-fn tell(options: Options, line: Int, label: Str, message: Str) {
-  io.print_error("{options.script.text()}:{line}: {label}: {message}")
+fn tell(options: Options, label: Str, remarks: [Remark]) {
+  for remark in remarks {
+    io.print_error("{options.script.text()}:{remark.line}: {label}: {remark.message}")
+  }
 }
 
 fn give_up(outcome: Outcome, error: io.Error) -> Outcome {

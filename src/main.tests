@@ -156,3 +156,11 @@ test "--html writes web pages, and needs a folder" with scenarios {
     expect result.exit_code == 2 and result.stderr.contains("--html needs --out")
   })
 }
+
+test "a warning doesn't change the exit code" with scenarios {
+  with_tool(() => {
+    result = run_command("-", input: "PANEL\nMARA: Hello.")
+    expect result.exit_code == 0
+      and result.stderr.starts_with("-:2: warning: this looks like a balloon")
+  })
+}

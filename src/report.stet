@@ -3,6 +3,7 @@ import unicode
 import ./advice
 import ./book { Book, Page }
 import ./layout { Limits, Positive }
+import ./parser { Mistakes }
 import ./script { Script }
 import ./wording
 
@@ -39,6 +40,10 @@ fn totals(book: Book) -> Text {
   panels = book.pages.sum(page => page.panels.size)
   conflict_count = conflicts(book).size
   "{pages.with_noun("page")}, {panels.with_noun("panel")}, {conflict_count.with_noun("conflict")}"
+}
+
+pub fn errors(mistakes: Mistakes) -> List<Remark> {
+  mistakes.all.map(mistake => Remark { line: mistake.line, message: mistake.problem.message() })
 }
 
 pub fn conflicts(book: Book) -> List<Remark> {

@@ -87,7 +87,7 @@ fn read_cue(line: Str) -> Cue {
 }
 
 // Returns the name, what's in parentheses, and the text. The last two may have colons of their own.
-fn split_cue(line: Str) -> (Str, Str, Str)? {
+pub fn split_cue(line: Str) -> (Str, Str, Str)? {
   (name, rest) = unicode.split_prefix_where(line, c => c is not ':' | '(')
   if rest.strip_prefix(":") is some(text) { return (unicode.trim(name), "", unicode.trim(text)) }
 
