@@ -1,0 +1,21 @@
+#!/bin/sh
+# Plans far more than any comic holds, in the shapes that would show up quadratic work.
+set -eu
+
+# 100,000 panels, on ordinary pages and on the largest.
+awk 'BEGIN { for (i = 1; i <= 100000; i++) {
+  print (i % 5000 == 0 ? "PANEL spread reveal" : "PANEL"); print "Rain."; print "@A: line **" i "**"
+} }' > long.txt
+for limits in "" "--space 1000 --words 1000000000"; do
+  "$PROGRAM" long.txt --out out $limits > plan
+  tail -n 1 plan | grep -qF '100,000 panels, 0 conflicts'
+  sed -n 's/^ *[0-9]*\. A: line \*\*\([0-9]*\)\*\*$/\1/p' out/lettering-list.txt > found
+  seq 100000 | cmp - found
+done
+
+# One balloon of 300,000 lines.
+awk 'BEGIN { print "PANEL"; print "@A:"; for (i = 0; i < 300000; i++) print "  *oh* no" }' > wordy.txt
+code=0
+"$PROGRAM" wordy.txt --out out --html > plan 2> errors || code=$?
+[ "$code" = 1 ]
+grep -qF '600000 spoken words' errors

@@ -1,0 +1,36 @@
+#!/bin/sh
+# Runs the built program, $PROGRAM, on the sample script and on real files and links.
+set -eu
+sample="$(dirname "$0")/../examples/keeper.txt"
+
+expect_exit() {
+  expected=$1
+  shift
+  code=0
+  "$@" > stdout 2> stderr || code=$?
+  [ "$code" = "$expected" ] || { echo "$*: exited with $code, not $expected: $(cat stderr)"; exit 1; }
+}
+
+expect_text() {
+  grep -qF -- "$2" "$1" || { echo "expected '$2' in $1, but got: $(cat "$1")"; exit 1; }
+}
+
+expect_exit 0 "$PROGRAM" "$sample" --out issue/1
+[ ! -s stderr ]
+expect_text stdout '8 pages, 13 panels, 0 conflicts'
+expect_text issue/1/artist-script.txt 'PAGES 6-7 (facing)'
+expect_text issue/1/lettering-list.txt '2. TAM (shout): ***Put it out!***'
+
+expect_exit 0 "$PROGRAM" - --out issue/1 --html < "$sample"
+expect_text issue/1/lettering-list.html '<b><i>Put it out!</i></b>'
+
+# A link doesn't let a document replace the script.
+mkdir linked
+cp "$sample" linked/mine.txt
+ln -s mine.txt linked/artist-script.txt
+expect_exit 2 "$PROGRAM" linked/mine.txt --out linked
+cmp "$sample" linked/mine.txt
+
+printf 'PANEL reveal\n' > early.txt
+expect_exit 1 "$PROGRAM" early.txt
+expect_text stderr 'early.txt:1: conflict: this reveal opens page 1'
