@@ -25,6 +25,11 @@ pub fn paginate(script: Script, limits: Limits, first_page: Positive) -> Book {
 
   claim is_numbered(result.pages, first_page)
 
+  // The breaks are the planner's, which no others can better.
+  claim result.pages.map(page => page.panels.size)
+    == planner.plan(script.panels.map(panel => layout.footprint(panel)), limits, first_page)
+      .map(page => page.end - page.first)
+
   footprints = script.panels.map(panel => layout.footprint(panel))
   planned = planner.plan(footprints, limits, first_page)
   var pages = List<Page>()

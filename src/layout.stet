@@ -13,6 +13,9 @@ pub data Limits {
 pub data Footprint { scale: Scale, is_reveal: Bool, words: Size }
 
 pub fn footprint(panel: Panel) -> Footprint {
+  claim result.scale == panel.scale and result.is_reveal == panel.is_reveal
+  claim result.words == panel.spoken_words()
+
   Footprint { scale: panel.scale, is_reveal: panel.is_reveal, words: panel.spoken_words() }
 }
 
