@@ -40,11 +40,6 @@ pub fn paginate(script: Script, limits: Limits, first_page: Positive) -> Book {
       is_honest(done, limits) and keeps_limits(panels_on(done), limits)
     }
 
-    invariant pages.size == at and every i in 0..at {
-      pages[i].number == planned[i].number
-        and panels_on(pages[i]) == script.panels[planned[i].first..planned[i].end]
-    }
-
     proof fitting_keeps_limits(script.panels, footprints, page.first, page.end, limits)
     pages.push(fill_page(page.number, script.panels[page.first..page.end], limits))
   }

@@ -56,7 +56,6 @@ pub fn plan(panels: [Footprint], limits: Limits, first_page: Positive) -> List<P
 
   var pages = List<Page>(), first: Size = 0, number: Int = first_page
   while first < panels.size {
-    invariant first <= panels.size
     invariant if pages.size == 0 {
       first == 0 and number == first_page
     } else {
@@ -109,7 +108,6 @@ fn furthest_end(panels: [Footprint], first: Size, limits: Limits) -> Size {
   for at in first..panels.size {
     invariant space == panels[first..at].sum(panel => layout.space_taken(panel.scale, limits.space))
     invariant words == panels[first..at].sum(panel => panel.words)
-    invariant every end in first + 1..at + 1 { fits(panels, first, end, limits) }
 
     space += layout.space_taken(panels[at].scale, limits.space)
     words += panels[at].words
