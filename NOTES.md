@@ -16,3 +16,23 @@
    itself, I'm told.
 5. Description never counts toward the dialogue limit.
 6. I'm not told of a conflict that other page breaks would have avoided.
+
+## Other rules
+- Among plans with equally few conflicts, the planner prefers, in order: fewer split spreads, later
+  conflicts, fewer pages, spare room shared evenly, and fuller pages first.
+- A big panel takes half of `--space`, rounded down, but at least 2 and at most the page.
+- A spread is one panel. A spread that can't face still takes two page numbers.
+- A story that starts on an even page counts as following a page turn. It may end on either side.
+- `--space` goes up to 1,000, and `--words` and `--first-page` to a billion.
+- Spaces, dashes (`--`, `–`, `—`) and ellipses separate words, and a word needs a letter or a digit.
+  So "well-oiled" is one word, and so is a whole sentence in a language that has no spaces.
+- Panels and balloons are numbered from 1 on each page or spread. A number after `PANEL` is ignored.
+- Anything in a balloon's parentheses that isn't a type is passed on as a note.
+- Description keeps its lines, without their indents or the blank ones, and comes before its panel's
+  balloons. Its asterisks aren't emphasis.
+- A script is UTF-8. An unknown mark, an unclear asterisk, an empty balloon, a control character or
+  text before the first panel is an error. Errors are listed together, and nothing is written.
+- Text that looks like a balloon without its `@` (`NAME:` in capitals, or a known speaker), or like a
+  heading (`REVEAL`, `PAGE 3`), gets a warning. That doesn't change the exit code.
+- Each document is replaced whole, one after the other, so a run that's killed or exits with 3 may
+  leave one new and one old. A document never replaces the script that was named.

@@ -1,3 +1,86 @@
 # pageturn
 
-Divides a comic script into pages, so that surprises come after a page turn.
+Divides a comic script into pages, so that every reveal opens a left-hand page and every spread has
+facing pages. It writes an artist's script and a numbered lettering list.
+
+    stet build -o pageturn
+    ./pageturn examples/keeper.txt --out issue-1
+
+That prints the plan, and writes `artist-script.txt` and `lettering-list.txt` in `issue-1`,
+replacing any earlier ones. Without `--out` it only prints the plan.
+
+    Page  Side    Line  Words  Panels
+       1  right      3     16  [big]
+       2  left       8     15  [ ] [ ] [ ]
+       3  right     22     11  [ ] [ ] [ ]
+       4  left      34     11  [splash reveal]
+       5  right     39      2  [ ] [ ] [ ]
+     6-7  facing    50     12  [spread reveal]
+       8  left      55      2  [ ]
+
+    8 pages, 13 panels, 0 conflicts
+
+| Option | Default | |
+|-|-|-|
+| `--space N` | 6 | How many normal panels fill a page |
+| `--words N` | 150 | The most spoken words on a page. A spread may have twice as many |
+| `--first-page N` | 1 | The story's first page. Odd pages are on the right, so 2 starts on the left |
+| `--html` | | Write `.html` documents, with real bold and italic in place of asterisks |
+
+Give `-` as the script to read standard input.
+
+## Writing a script
+
+    TITLE: The Door
+    // A comment, which nobody else sees.
+
+    PANEL big
+    A cellar door. Any ordinary line is description.
+    @MARA (whisper, off): Is **anyone** there? A long balloon
+      goes on in an indented line.
+    @SFX: KREEE
+
+    PANEL spread reveal
+    An ocean, indoors.
+    @CAPTION: She *knew* better.
+
+- **Panels** begin with `PANEL` or `Panel`. Add `big` for half a page, `splash` for a whole one or
+  `spread` for two, and `reveal` for a panel that mustn't be seen early.
+- **Balloons** begin with `@`. In parentheses goes a type (`speech`, `thought`, `whisper`, `shout`,
+  `radio`, `song`, `caption` or `sfx`), and any notes for the letterer. `@CAPTION:` and `@SFX:` need
+  no speaker. Leave a blank line between a balloon and any description after it.
+- **Emphasis** in a balloon is `*italic*`, `**bold**` or `***both***`. Write `\*` for an asterisk.
+- **Spoken words** are those in balloons and captions, but not in sound effects.
+- **A `\` at the start of a line** makes it ordinary text, even if it goes on with `Panel` or `@`.
+
+## Conflicts
+
+The planner stretches a scene over another page if that puts a reveal or a spread on the left. When
+no page breaks will do, it says so, and where another panel would help:
+
+    $ printf 'PANEL\nPANEL reveal\nPANEL reveal\n' | ./pageturn - > /dev/null
+    -:3: conflict: this reveal is panel 2 of page 2, so no page turn hides it
+    -:3: hint: add a panel just before this one, to make room for a page turn
+
+A panel that has too many words by itself is a conflict too. The documents are still written, with
+each conflict marked.
+
+The exit code is 0 for a clean plan, 1 for conflicts, 2 for a script or an option that can't be
+read, and 3 if output couldn't be written.
+
+## What's proved, and what's tested
+
+Proved of the pages, for any panels and limits:
+- Every panel appears once, in order, with its own balloons, and no page is empty or skipped.
+- Panels that share a page are within both limits, and a splash or a spread shares with nothing.
+- A panel is marked as a conflict exactly when it's a reveal or a spread that doesn't open a
+  left-hand page, or has too many words by itself. The command exits with 0 only if none is marked.
+- No other page breaks within the limits have fewer conflicts of reveals and spreads.
+- A panel's count of spoken words depends on its balloons alone, and never on its description.
+
+Only tested:
+- Reading the script, which includes telling description from dialogue, emphasis and counting words.
+- Turning the pages into the printed plan and the two documents, and numbering the balloons.
+- The size of a big panel, and that the plan then has the fewest and most evenly filled pages, which
+  is compared with trying every division of short stories.
+- The hints and warnings.
