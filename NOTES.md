@@ -28,6 +28,8 @@
   So "well-oiled" is one word, and so is a whole sentence in a language that has no spaces.
 - Panels and balloons are numbered from 1 on each page or spread. A number after `PANEL` is ignored.
 - Anything in a balloon's parentheses that isn't a type is passed on as a note.
+- A line continues a balloon if it's indented further than the `@`. A tab reaches the next eighth
+  column.
 - Description keeps its lines, without their indents or the blank ones, and comes before its panel's
   balloons. Its asterisks aren't emphasis.
 - A script is UTF-8. An unknown mark, an unclear asterisk, an empty balloon, a control character or

@@ -32,6 +32,15 @@ test "words are counted as a reader would count them" {
   expect parse("Привет,\u{a0}мир 3.14").word_count() == 3
 }
 
+test "each kind of space, dash and ellipsis separates words by itself" {
+  gap = each(" ", "\t", "\u{a0}", "\u{3000}", "--", "---", "–", "—", "...", "....", "…")
+  expect parse("yes{gap}no").word_count() == 2
+}
+
+test "other punctuation doesn't" {
+  expect parse("yes{each("-", ".", "..", ".-.", "'", "’", ",", "/")}no").word_count() == 1
+}
+
 table Style | asterisks: Str | is_bold: Bool | is_italic: Bool {
   plain     | ""             | false         | false
   italic    | "*"            | false         | true

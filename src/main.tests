@@ -49,6 +49,41 @@ test "each option changes the plan" with scenarios {
   })
 }
 
+fn panel_with_words(count: Size) -> Text { "PANEL\n@A: {"oh ".repeat(count)}\n" }
+
+fn totals_for(input: Str, options: Str = "") -> Text {
+  run_command("- {options}", input).stdout.lines().last() else panic("a plan was printed")
+}
+
+test "by default a page holds 6 panels and 150 words" with scenarios {
+  with_tool(() => {
+    expect totals_for("PANEL\n".repeat(6)) == "1 page, 6 panels, 0 conflicts"
+    expect totals_for("PANEL\n".repeat(7)) == "2 pages, 7 panels, 0 conflicts"
+    expect totals_for(panel_with_words(149) + panel_with_words(1))
+      == "1 page, 2 panels, 0 conflicts"
+    expect totals_for(panel_with_words(150) + panel_with_words(1))
+      == "2 pages, 2 panels, 0 conflicts"
+  })
+}
+
+test "the hints are for the story's own first page" with scenarios {
+  with_tool(() => {
+    expect run_command("- --first-page 2", input: "PANEL reveal").stderr == ""
+    expect run_command("- --first-page 2", input: "PANEL\nPANEL reveal").stderr == """
+      -:2: conflict: this reveal is panel 2 of page 2, so no page turn hides it
+      -:2: hint: add a panel just before this one, to make room for a page turn
+
+      """
+  })
+}
+
+test "a spread with too many words is told the limit of both its pages" with scenarios {
+  with_tool(() => {
+    expect run_command("- --words 2", input: "PANEL\nPANEL spread\n@A: a b c d e").stderr
+      == "-:2: conflict: this panel has 5 spoken words by itself, and the limit is 4\n"
+  })
+}
+
 test "conflicts are reported with their lines, and exit with 1" with scenarios {
   with_tool(() => {
     result = run_command(
@@ -98,10 +133,25 @@ test "a script that can't be read exits with 2" with scenarios {
 
 test "an option that's out of range exits with 2" with scenarios {
   with_tool(() => {
-    for option in ["--space 0", "--space 1001", "--words 0", "--words x", "--first-page 0"] {
+    for option in [
+      "--space 0",
+      "--space 1001",
+      "--words 0",
+      "--words x",
+      "--words 1000000001",
+      "--first-page 0",
+      "--first-page 1000000001",
+    ] {
       result = run_command("story {option}")
       expect result.exit_code == 2 and result.stdout == ""
     }
+  })
+}
+
+test "each option is accepted at its largest" with scenarios {
+  with_tool(() => {
+    largest = "--space 1000 --words 1000000000 --first-page 1000000000"
+    expect totals_for("PANEL reveal\nPANEL", largest) == "1 page, 2 panels, 0 conflicts"
   })
 }
 

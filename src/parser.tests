@@ -50,6 +50,14 @@ test "a balloon's text may start on the next line, and go on past a comment" {
   expect read.panels.size == 1 and read.panels[0].balloons[0].dialogue.as_typed == "Open the PANEL."
 }
 
+test "a tab in an indent reaches the next eighth column" {
+  tab = each("\t", "   \t", "       \t")
+  expect mistakes_in("PANEL\n{" ".repeat(7)}@A: one\n{tab}two") == []
+  expect mistakes_in("PANEL\n{" ".repeat(8)}@A: one\n{tab}two") == [(3, :unclear_continuation)]
+  expect mistakes_in("PANEL\n{" ".repeat(15)}@A: one\n{tab}\ttwo") == []
+  expect mistakes_in("PANEL\n{" ".repeat(16)}@A: one\n{tab}\ttwo") == [(3, :unclear_continuation)]
+}
+
 test "every mistake is reported, with its line" {
   expect mistakes_in("Rain.\n@A: hi\nPANEL\n@A: *oh\nno\n@B:\nPANEL huge\n@A: the\n  PANEL.") == [
     (1, :outside_panel),
