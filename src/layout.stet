@@ -36,6 +36,12 @@ pub fn pages_taken(scale: Scale) -> Int {
 pub fn space_taken(scale: Scale, page_space: Space) -> Int {
   claim 1 <= result <= 2 * page_space
   claim if scale is :splash | :spread { result >= page_space }
+  claim if scale is :normal { result == 1 }
+
+  // A big panel is as large as lets two share a page. On a page too small for that, it still takes
+  // more than a normal one, if there's more to take.
+  claim if scale is :big and page_space >= 4 { 2 * result <= page_space < 2 * (result + 1) }
+  claim if scale is :big and page_space < 4 { result == min(2, page_space) }
 
   match scale {
     :normal => 1

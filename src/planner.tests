@@ -2,7 +2,12 @@ import ./script { Scale }
 
 // Each word is a panel: n, b, s or d for normal, big, splash or double, and then ! for a reveal.
 // Returns each page as its number and its count of panels.
-fn planned(story: Str, first_page: Positive = 1, words_each: Size = 0) -> Text {
+fn planned(
+  story: Str,
+  first_page: Positive = 1,
+  words_each: Size = 0,
+  space: layout.Space = 6,
+) -> Text {
   panels = story.words().map(word => Footprint {
     scale: match word[0] {
       'b' => :big
@@ -14,7 +19,7 @@ fn planned(story: Str, first_page: Positive = 1, words_each: Size = 0) -> Text {
     words: words_each,
   })
 
-  plan(panels, Limits { space: 6, words: 100 }, first_page)
+  plan(panels, Limits { space, words: 100 }, first_page)
     .map(page => "{page.number}:{page.end - page.first}")
     .join(" ")
 }
@@ -25,6 +30,14 @@ test "panels are shared evenly among as few pages as will hold them" {
   expect planned("n n n n n n n") == "1:4 2:3"
   expect planned("b b b n n n") == "1:2 2:4"
   expect planned("n s n") == "1:1 2:1 3:1"
+}
+
+test "a big panel takes half of a large page too" {
+  expect planned("b {"n ".repeat(5)}", space: 9) == "1:6"
+  expect planned("b {"n ".repeat(6)}", space: 9) == "1:2 2:5"
+  expect planned("b b n", space: 9) == "1:3"
+  expect planned("b b b", space: 9) == "1:2 2:1"
+  expect planned("b b n", space: 1000) == "1:1 2:2"
 }
 
 test "the word limit breaks a page only when it's passed" {
@@ -68,7 +81,7 @@ fn model_score(pages: [List<Footprint>], limits: Limits, first_page: Int) -> Sco
       score.pages += if panel.scale is :spread { 2 } else if at == 0 { 1 } else { 0 }
       used += match panel.scale {
         :normal => 1
-        :big => [1, 2, 2, 2, 2, 3, 3][room - 1]
+        :big => [1, 2, 2, 2, 2, 3, 3, 4, 4, 5, 5, 6][room - 1]
         :splash | :spread => room
       }
     }
@@ -111,16 +124,36 @@ table Sketch   | scale: Scale | is_reveal: Bool | words: Size {
   reveal_wide  | :spread      | true            | 0
 }
 
-type SmallSpace = Int where 1 <= it <= 7
+type SmallSpace = Int where 1 <= it <= 12
 type Story = List<Sketch> where it.size <= 9
 
-test "no other division is better" (story: Story, space: SmallSpace, starts_left: Bool) {
+fn expect_best_division(story: [Sketch], space: SmallSpace, starts_left: Bool) {
   panels = story.map(it => Footprint { scale: it.scale, is_reveal: it.is_reveal, words: it.words })
   limits = Limits { space, words: 10 }
   first_page: Positive = if starts_left { 2 } else { 1 }
   pages = plan(panels, limits, first_page).map(page => copy panels[page.first..page.end])
 
   expect pages.flat_map(page => page) == panels
-  best = every_division(panels).filter_map(other => model_score(other, limits, first_page)).min()
+  divisions = every_division(panels)
+  best = divisions.filter_map(other => model_score(other, limits, first_page)).min()
   expect best is not none and model_score(pages, limits, first_page) == best
+
+  // Of those that tie, it has the fuller pages first.
+  ties = divisions.filter(other => model_score(other, limits, first_page) == best)
+  expect ties.map(tie => tie.map(page => page.size)).max() == pages.map(page => page.size)
+}
+
+test "no other division is better" (story: Story, space: SmallSpace, starts_left: Bool) {
+  expect_best_division(story, space, starts_left)
+}
+
+// Drawn stories seldom hit the clashes in which the order of the preferences decides.
+test "no other division is better for any story of five of these panels" {
+  sketches = [Sketch.talking, :reveal_small, :big, :spread]
+  space = each(3, 9)
+  starts_left = each(false, true)
+  for code in 0..1024 {
+    story = List.filled_by(5, at => sketches[(code >> (2 * at)) % 4])
+    expect_best_division(story, space, starts_left)
+  }
 }
