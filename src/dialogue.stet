@@ -77,8 +77,64 @@ fn is_word_char(c: Char) -> Bool { unicode.is_letter(c) or unicode.is_digit(c) }
 
 // Spaces, dashes and ellipses separate words, and punctuation by itself isn't one.
 pub fn Dialogue.word_count(self) -> Size {
-  spaced = @spans.map(span => span.text).join("").replace("--", " ").replace("...", " ")
-  unicode
-    .split_where(spaced, c => c.is_space() or c is '—' | '–' | '…')
-    .count(piece => piece.chars.any(c => is_word_char(c)))
+  claim result == words_in(self)
+
+  count_words(@spans.flat_map(span => span.text.char_list()))
+}
+
+fn count_words(chars: [Char]) -> Size {
+  claim result == word_starts(chars, chars.size)
+
+  var count: Size = 0, is_in_word = false
+  for at, c in chars {
+    invariant count == word_starts(chars, at) and count <= at
+    invariant is_in_word == not is_between_words(chars, at)
+
+    if is_word_char(c) {
+      if not is_in_word { count += 1 }
+      is_in_word = true
+    } else if starts_with_separator(chars[at..]) {
+      is_in_word = false
+    }
+  }
+
+  count
+}
+
+fn starts_with_separator(chars: [Char]) -> Bool {
+  chars is ['-', '-', ..] | ['.', '.', '.', ..] | ['—' | '–' | '…', ..]
+    or (chars.first() is some(c) and c.is_space())
+}
+
+// Emphasis doesn't split a word, so the spans are read as one text.
+pub spec fn words_in(dialogue: Dialogue) -> Int {
+  chars = dialogue.spans.flat_map(span => span.text.chars.remaining())
+  word_starts(chars, chars.size)
+}
+
+// A word starts at each letter or digit that's separated from all the earlier ones.
+spec fn word_starts(chars: [Char], end: Int) -> Int {
+  range_list(0, end).count(at => is_alphanumeric_at(chars, at) and is_between_words(chars, at))
+}
+
+spec fn is_between_words(chars: [Char], at: Int) -> Bool {
+  every earlier in 0..at {
+    if is_alphanumeric_at(chars, earlier) {
+      any gap in earlier + 1..at { is_separator_at(chars, gap) }
+    }
+  }
+}
+
+spec fn is_alphanumeric_at(chars: [Char], at: Int) -> Bool {
+  chars.get(at) is some(c) and (unicode.is_letter(c) or unicode.is_digit(c))
+}
+
+spec fn is_separator_at(chars: [Char], at: Int) -> Bool {
+  match chars.get(at) {
+    some('–' | '—' | '…') => true
+    some('-') => chars.get(at + 1) is some('-')
+    some('.') => chars.get(at + 1) is some('.') and chars.get(at + 2) is some('.')
+    some(c) => c.is_space()
+    none => false
+  }
 }

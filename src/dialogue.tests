@@ -72,3 +72,23 @@ test "text that's accepted loses nothing but its marks" (pieces: List<Piece>) {
   read = parse(pieces.map(piece => piece.typed).join("")) catch _ { return }
   expect read.spans.map(span => span.text).join("") == pieces.map(piece => piece.lettered).join("")
 }
+
+// Cuts the text at its separators, and counts the pieces that have a letter or a digit.
+fn model_word_count(text: Str) -> Int {
+  var spaced: Text = text
+  for separator in ["--", "...", "–", "—", "…", "\u{a0}"] {
+    spaced = spaced.replace(separator, " ")
+  }
+
+  spaced.split(' ').list().count(piece => piece.contains("é") or piece.contains("7"))
+}
+
+test "every short text has as many words as cutting it up gives" {
+  pieces = ["é", "7", " ", "\u{a0}", "-", "--", ".", "..", "–", "—", "…", "!"]
+  first = each(pieces)
+  for code in 0..12.pow(3) {
+    middle = List.filled_by(3, at => pieces[code / 12.pow(at) % 12]).join("")
+    text = "{first}{middle}é"
+    expect parse(text).word_count() == model_word_count(text)
+  }
+}
