@@ -25,7 +25,24 @@ pub type Kind = speech | thought | whisper | shout | radio | song | caption | sf
 
 // The words that count toward the dialogue limit, which are all but the sound effects.
 pub fn Panel.spoken_words(self) -> Size {
+  claim result == @balloons.sum(balloon => words_spoken_in(balloon))
+
+  // No talk slips past the limit, and a panel with only sound effects is silent.
+  claim every balloon in @balloons {
+    balloon.kind is :sfx or dialogue.words_in(balloon.dialogue) <= result
+  }
+
+  claim if every balloon in @balloons { balloon.kind is :sfx } { result == 0 }
+
   @balloons.sum(balloon => if balloon.kind is :sfx { 0 } else { balloon.dialogue.word_count() })
+}
+
+spec fn words_spoken_in(balloon: Balloon) -> Int {
+  match balloon.kind {
+    :speech | :thought | :whisper | :shout | :radio | :song | :caption =>
+      dialogue.words_in(balloon.dialogue)
+    :sfx => 0
+  }
 }
 
 pub proof fn description_is_never_counted(a: Panel, b: Panel) {
