@@ -34,6 +34,8 @@
   balloons. Its asterisks aren't emphasis.
 - A script is UTF-8. An unknown mark, an unclear asterisk, an empty balloon, a control character or
   text before the first panel is an error. Errors are listed together, and nothing is written.
+- An asterisk is unclear if it's never closed, doesn't touch the words that it stresses, or starts
+  emphasis inside a word that doesn't end in that word.
 - Text that looks like a balloon without its `@` (`NAME:` in capitals, or a known speaker), or like a
   heading (`REVEAL`, `PAGE 3`), gets a warning. That doesn't change the exit code.
 - Each document is replaced whole, one after the other, so a run that's killed or exits with 3 may

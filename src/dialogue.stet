@@ -18,12 +18,15 @@ pub fn parse(text: Str) -> Dialogue {
   claim if succeeds { result.as_typed == text }
 
   chars = text.char_list()
-  var spans = List<Span>(), span = Span { text: "" }, began_mid_word = false, at = 0
+  var spans = List<Span>(), span = Span { text: "" }, at = 0
+  var bold_began_mid_word = false, italic_began_mid_word = false
   while at < chars.size {
     if chars[at] == '*' {
       end = end_of_asterisks(chars, at)
       next = next_span(span, end - at, chars.get(at - 1), chars.get(end))
-      began_mid_word = opens(span, next) and is_inside_word(chars, at)
+      is_mid_word = is_inside_word(chars, at)
+      if next.is_bold != span.is_bold { bold_began_mid_word = next.is_bold and is_mid_word }
+      if next.is_italic != span.is_italic { italic_began_mid_word = next.is_italic and is_mid_word }
       if not span.text.is_empty() { spans.push(span) }
       span = next
       at = end
@@ -31,6 +34,7 @@ pub fn parse(text: Str) -> Dialogue {
     }
 
     if chars[at] == '\\' and chars.get(at + 1) is some('*' | '\\') { at += 1 }
+    began_mid_word = bold_began_mid_word or italic_began_mid_word
     if began_mid_word and chars[at].is_space() { fail EmphasisError.mid_word }
     span.text.push_char(chars[at])
     at += 1
@@ -70,7 +74,12 @@ fn is_stressed(span: Span) -> Bool { span.is_bold or span.is_italic }
 fn is_ink(char: Char?) -> Bool { char is some(c) and not c.is_space() }
 
 fn is_inside_word(chars: [Char], at: Int) -> Bool {
-  chars.get(at - 1) is some(before) and is_word_char(before)
+  chars[..at].last_where(c => not is_combining_mark(c)) is some(before) and is_word_char(before)
+}
+
+// Such as an accent, which belongs to the character before it.
+fn is_combining_mark(c: Char) -> Bool {
+  unicode.category(c) is :nonspacing_mark | :spacing_mark | :enclosing_mark
 }
 
 fn is_word_char(c: Char) -> Bool { unicode.is_letter(c) or unicode.is_digit(c) }

@@ -24,6 +24,17 @@ test "asterisks that aren't clearly emphasis are refused" {
   expect parse("f**k this s**t") fails :mid_word
 }
 
+test "emphasis that starts inside a word can't leave it, even with more emphasis in between" {
+  expect parse(each("f**k*n*g s**t", "f*ck**ng** this sh*t")) fails :mid_word
+  expect parse("f**k*n*g** hell").spans
+    == [plain("f"), bold("k"), both("n"), bold("g"), plain(" hell")]
+}
+
+test "an accent that's typed after its letter is inside the word" {
+  expect parse(each("é**k this s**t", "e\u{301}**k this s**t", "कु**ा यह सा**ा")) fails :mid_word
+  expect parse("❤\u{fe0f}**love you**").spans == [plain("❤\u{fe0f}"), bold("love you")]
+}
+
 test "words are counted as a reader would count them" {
   expect parse("Don't touch the well-oiled lamp.").word_count() == 5
   expect parse("Wait--what...no—no…").word_count() == 4
