@@ -5,6 +5,8 @@ import unicode
 pub data Span { text: Text, is_bold: Bool = false, is_italic: Bool = false }
 
 pub type Dialogue { pub readonly as_typed: Text, pub readonly spans: List<Span> }
+  // The spans, which HTML shows, have the letters and the emphasis of the text that was typed.
+  claim letters_in(@spans) == lettering(@as_typed.chars.remaining(), false, false)
 
 pub table EmphasisError | message: Str {
   unclosed              | `this emphasis is never closed. For a plain asterisk, write \*`
@@ -16,14 +18,29 @@ pub table EmphasisError | message: Str {
 // since a guess could drop it from a curse such as "f**k this s**t".
 pub fn parse(text: Str) -> Dialogue {
   claim if succeeds { result.as_typed == text }
+  claim if not text.chars.remaining().has('*') { succeeds }
 
   chars = text.char_list()
   var spans = List<Span>(), span = Span { text: "" }, at = 0
   var bold_began_mid_word = false, italic_began_mid_word = false
   while at < chars.size {
+    invariant 0 <= at <= chars.size
+    invariant letters_in(spans)
+        + letters_of(span)
+        + lettering(chars[at..], span.is_bold, span.is_italic)
+      == lettering(chars, false, false)
+    invariant if not chars.has('*') {
+      not (is_stressed(span) or bold_began_mid_word or italic_began_mid_word)
+    }
+
     if chars[at] == '*' {
       end = end_of_asterisks(chars, at)
       next = next_span(span, end - at, chars.get(at - 1), chars.get(end))
+
+      // This step and the one below keep the proof's search short.
+      prove lettering(chars[at..], span.is_bold, span.is_italic)
+        == lettering(chars[end..], next.is_bold, next.is_italic)
+
       is_mid_word = is_inside_word(chars, at)
       if next.is_bold != span.is_bold { bold_began_mid_word = next.is_bold and is_mid_word }
       if next.is_italic != span.is_italic { italic_began_mid_word = next.is_italic and is_mid_word }
@@ -36,7 +53,13 @@ pub fn parse(text: Str) -> Dialogue {
     if chars[at] == '\\' and chars.get(at + 1) is some('*' | '\\') { at += 1 }
     began_mid_word = bold_began_mid_word or italic_began_mid_word
     if began_mid_word and chars[at].is_space() { fail EmphasisError.mid_word }
+    spec before = span
     span.text.push_char(chars[at])
+
+    // The character keeps its span's style.
+    prove letters_of(span)
+      == letters_of(before)
+        + [Letter { char: chars[at], is_bold: span.is_bold, is_italic: span.is_italic }]
     at += 1
   }
 
@@ -45,7 +68,38 @@ pub fn parse(text: Str) -> Dialogue {
   Dialogue { as_typed: text, spans }
 }
 
-fn end_of_asterisks(chars: [Char], start: Int) -> Int {
+spec data Letter { char: Char, is_bold: Bool, is_italic: Bool }
+
+// What the letterer should see: every character but the marks, in the style that they call for.
+spec fn lettering(typed: [Char], is_bold: Bool, is_italic: Bool) -> [Letter] {
+  decreases typed.size
+
+  // Whatever the marks do, nothing else is lost, added or moved.
+  claim result.map(letter => letter.char).filter(char => char is not '*' | '\\')
+    == typed.filter(char => char is not '*' | '\\')
+
+  match typed {
+    [] => []
+    ['*', '*', ..] => lettering(typed[2..], not is_bold, is_italic)
+    ['*', ..] => lettering(typed[1..], is_bold, not is_italic)
+    ['\\', '*' | '\\', ..] =>
+      [Letter { char: typed[1], is_bold, is_italic }] + lettering(typed[2..], is_bold, is_italic)
+    [char, ..] => [Letter { char, is_bold, is_italic }] + lettering(typed[1..], is_bold, is_italic)
+  }
+}
+
+spec fn letters_in(spans: [Span]) -> [Letter] { spans.flat_map(span => letters_of(span)) }
+
+spec fn letters_of(span: Span) -> [Letter] {
+  span.text.chars.remaining()
+    .map(char => Letter { char, is_bold: span.is_bold, is_italic: span.is_italic })
+}
+
+fn end_of_asterisks(chars: [Char], start: Size) -> Size {
+  require start <= chars.size
+  claim start <= result <= chars.size and chars.get(result) is not some('*')
+  claim every at in start..result { chars[at] == '*' }
+
   var end = start
   while chars.get(end) is some('*') { end += 1 }
   end
