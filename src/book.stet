@@ -47,6 +47,12 @@ pub fn paginate(script: Script, limits: Limits, first_page: Positive) -> Book {
   Book { title: script.title, limits, pages }
 }
 
+pub spec fn Book.is_clear(self) -> Bool {
+  every page in @pages {
+    every placed in page.panels { placed.conflicts.size == 0 }
+  }
+}
+
 spec fn panels_on(page: Page) -> [Panel] { page.panels.map(placed => placed.panel) }
 
 // A panel that's alone may pass the word limit, and `is_honest` says that it's then marked.

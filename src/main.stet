@@ -7,6 +7,7 @@ import ./layout { Limits, Positive, Space }
 import ./parser
 import ./plain_text
 import ./report { Remark }
+import ./script { Script }
 import ./warnings
 import ./web_page
 
@@ -30,6 +31,22 @@ table Outcome | exit_code: u8 {
 }
 
 fn main() -> u8 {
+  // The options are those of the command line, and the exit code is the one run's outcome.
+  claim run.calls.size <= 1
+  claim before run(options) {
+    any cli.read<Options>(_, _, _, _, _) returned given { identical(given, options) }
+  }
+
+  claim run called or cli.read<Options> failed _
+  claim every run(_) returned outcome {
+    result == match outcome {
+      :planned => 0
+      :conflicts => 1
+      :bad_input => 2
+      :lost_output => 3
+    }
+  }
+
   options = cli.read<Options>("pageturn") catch e { return cli.report(e) }
   run(options).exit_code
 }
@@ -37,6 +54,66 @@ fn main() -> u8 {
 fn run(options: Options) -> Outcome {
   // A script without conflicts is the only kind that exits with 0.
   claim if result is :planned { report.conflicts returned [] }
+
+  // There's one book, and it's made from this script with these options.
+  claim io.Reader.read_all.calls.size <= 1 and book.paginate.calls.size <= 1
+  claim before io.Reader.read_all(reader, _) {
+    any io.reader_or_stdin(path) returned opened {
+      identical(path, options.script.path()) and identical(opened, reader)
+    }
+  }
+
+  claim before book.paginate(script, limits, first_page) {
+    is_script_read(script) and is_as_asked(options, limits, first_page)
+  }
+
+  claim before report.hints(script, limits, first_page) {
+    is_script_read(script) and is_as_asked(options, limits, first_page)
+  }
+
+  // Nothing is saved but that book's documents, and never over the script.
+  claim never uses files except [files.read, io.make_folders, io.save]
+  claim before io.save(path, text, _) {
+    any book.paginate returned planned {
+      any audience in Audience.all { is_document(options, planned, audience, path, text) }
+    }
+  }
+
+  claim before io.save(path, _, _) {
+    if options.script.path() is some(script) { io.is_same_file(script, path) returned false }
+  }
+
+  // Exit codes 0 and 1 mean that the book's plan was printed, its documents were saved and its
+  // conflicts were told. It's 0 exactly when the book has none.
+  claim if result is :planned | :conflicts {
+    any book.paginate returned planned {
+      io.printed() == report.page_plan(planned).bytes and has_told_conflicts(planned)
+    }
+  }
+
+  claim if result is :planned | :conflicts and options.out is not none {
+    any book.paginate returned planned { has_saved_both(options, planned) }
+  }
+
+  claim if result is :planned | :conflicts {
+    any book.paginate returned planned { (result is :planned) == planned.is_clear() }
+  }
+
+  // It gives up only for a reason, and a script that's refused leaves the old documents alone.
+  claim if result is :bad_input {
+    io.save never called
+      and (io.reader_or_stdin failed _
+        or io.Reader.read_all failed _
+        or parser.parse failed _
+        or io.is_same_file returned true)
+  }
+
+  claim if result is :lost_output {
+    io.is_same_file failed _
+      or io.make_folders failed _
+      or io.save failed _
+      or io.write_stdout failed _
+  }
 
   input = io.reader_or_stdin(options.script.path()).read_all() catch e {
     return give_up(:bad_input, e)
@@ -68,6 +145,47 @@ fn run(options: Options) -> Outcome {
   tell(options, "conflict", conflicts)
   tell(options, "hint", report.hints(script, limits, options.first_page))
   if conflicts.is_empty() { :planned } else { :conflicts }
+}
+
+spec fn is_script_read(script: Script) -> Bool {
+  any parser.parse(input) returned parsed {
+    parsed == script and any io.Reader.read_all returned contents { contents == input }
+  }
+}
+
+spec fn is_as_asked(options: Options, limits: Limits, first_page: Int) -> Bool {
+  limits.space == options.space
+    and limits.words == options.words
+    and first_page == options.first_page
+}
+
+spec fn is_document(
+  options: Options,
+  planned: Book,
+  audience: Audience,
+  path: Path,
+  text: [u8],
+) -> Bool {
+  document = documents.compose(planned, audience)
+  options.out is some(folder)
+    and path == document_path(options, folder.path(), audience)
+    and text
+      == if options.html {
+        web_page.render(document).bytes
+      } else {
+        plain_text.render(document).bytes
+      }
+}
+
+spec fn has_saved_both(options: Options, planned: Book) -> Bool {
+  every audience in Audience.all {
+    any io.save(path, text, _) returned _ { is_document(options, planned, audience, path, text) }
+  }
+}
+
+spec fn has_told_conflicts(planned: Book) -> Bool {
+  conflicts = report.conflicts(planned)
+  any tell(_, label, remarks) returned _ { label == "conflict" and remarks == conflicts }
 }
 
 fn document_path(options: Options, folder: Path, audience: Audience) -> Path {

@@ -49,6 +49,7 @@ pub fn errors(mistakes: Mistakes) -> List<Remark> {
 pub fn conflicts(book: Book) -> List<Remark> {
   // Each conflict gets a remark.
   claim result.size == book.pages.sum(page => page.panels.sum(placed => placed.conflicts.size))
+  claim result.is_empty() == book.is_clear()
 
   var remarks = List<Remark>()
   for page in book.pages {
