@@ -30,6 +30,14 @@ pub fn paginate(script: Script, limits: Limits, first_page: Positive) -> Book {
     == planner.plan(script.panels.map(panel => layout.footprint(panel)), limits, first_page)
       .map(page => page.end - page.first)
 
+  // So the writer is told of no more early reveals and split spreads than any other breaks have.
+  spec outline = script.panels.map(panel => layout.footprint(panel))
+  claim every other: List<layout.Page> {
+    if layout.is_division(outline, other, limits, first_page) {
+      result.pages.sum(page => misplacements_marked(page)) <= layout.misplaced(outline, other)
+    }
+  }
+
   footprints = script.panels.map(panel => layout.footprint(panel))
   planned = planner.plan(footprints, limits, first_page)
   var pages = List<Page>()
@@ -40,7 +48,11 @@ pub fn paginate(script: Script, limits: Limits, first_page: Positive) -> Book {
       is_honest(done, limits) and keeps_limits(panels_on(done), limits)
     }
 
+    invariant pages.sum(done => misplacements_marked(done))
+      == layout.misplaced(footprints, planned[..at])
+
     proof fitting_keeps_limits(script.panels, footprints, page.first, page.end, limits)
+    proof misplacements_agree(script.panels, footprints, page, limits)
     pages.push(fill_page(page.number, script.panels[page.first..page.end], limits))
   }
 
@@ -54,6 +66,15 @@ pub spec fn Book.is_clear(self) -> Bool {
 }
 
 spec fn panels_on(page: Page) -> [Panel] { page.panels.map(placed => placed.panel) }
+
+spec fn misplacements_marked(page: Page) -> Int {
+  page.panels.sum(placed => placed.conflicts.count(conflict => conflict is not :too_many_words))
+}
+
+spec fn misplacements_among(panels: [Panel], page_number: Int) -> Int {
+  seen_early = if page_number % 2 == 0 and panels.size > 0 { panels[1..] } else { panels }
+  seen_early.count(panel => panel.is_reveal) + seen_early.count(panel => panel.scale is :spread)
+}
 
 // A panel that's alone may pass the word limit, and `is_honest` says that it's then marked.
 spec fn keeps_limits(panels: [Panel], limits: Limits) -> Bool {
@@ -90,9 +111,14 @@ spec fn is_honest(page: Page, limits: Limits) -> Bool {
 fn fill_page(number: Int, panels: [Panel], limits: Limits) -> Page {
   claim result.number == number and panels_on(result) == panels
   claim is_honest(result, limits)
+  claim misplacements_marked(result) == misplacements_among(panels, number)
 
   var placed = List<Placed>()
   for at, panel in panels {
+    // This keeps the proof's search short.
+    invariant placed.sum(done => done.conflicts.count(conflict => conflict is not :too_many_words))
+      == misplacements_among(panels[..at], number)
+
     follows_turn = at == 0 and layout.is_left_hand(number)
     placed.push(Placed { panel, conflicts: conflicts_of(panel, follows_turn, limits) })
   }
@@ -148,4 +174,36 @@ proof fn sums_agree(panels: [Panel], footprints: [Footprint], limits: Limits) {
   }
 
   if panels.size > 0 { sums_agree(panels[1..], footprints[1..], limits) }
+}
+
+// What the planner counts as misplaced on a page is what the book marks there.
+proof fn misplacements_agree(
+  panels: [Panel],
+  footprints: [Footprint],
+  page: layout.Page,
+  limits: Limits,
+) {
+  require footprints.size == panels.size, layout.fits(footprints, page.first, page.end, limits)
+  require keeps_limits(panels[page.first..page.end], limits)
+  require every i in 0..panels.size {
+    footprints[i].scale == panels[i].scale and footprints[i].is_reveal == panels[i].is_reveal
+  }
+
+  claim misplacements_among(panels[page.first..page.end], page.number)
+    == layout.misplaced_on(footprints, page.first, page.end, page.number % 2 == 0)
+
+  // Only the opener can be a spread, since a spread shares with nothing.
+  spec rest = panels[page.first + 1..page.end]
+  prove panels[page.first..page.end] == [panels[page.first]] + rest
+  prove rest.count(panel => panel.scale is :spread) == 0
+  reveals_agree(rest, footprints[page.first + 1..page.end])
+}
+
+proof fn reveals_agree(panels: [Panel], footprints: [Footprint]) {
+  require footprints.size == panels.size
+  require every i in 0..panels.size { footprints[i].is_reveal == panels[i].is_reveal }
+  decreases panels.size
+  claim panels.count(panel => panel.is_reveal) == footprints.count(panel => panel.is_reveal)
+
+  if panels.size > 0 { reveals_agree(panels[1..], footprints[1..]) }
 }
