@@ -1,7 +1,7 @@
 // What the writer sees in the terminal: the plan, and remarks about lines of the script.
 import unicode
 import ./advice
-import ./book { Book, Page }
+import ./book { Book, Page, Placed }
 import ./layout { Limits, Positive }
 import ./parser { Mistakes }
 import ./script { Script }
@@ -51,10 +51,20 @@ pub fn conflicts(book: Book) -> List<Remark> {
   claim result.size == book.pages.sum(page => page.panels.sum(placed => placed.conflicts.size))
   claim result.is_empty() == book.is_clear()
 
+  // Each remark points at its own panel's line.
+  claim lines_of(result) == book.pages.flat_map(page => conflict_lines(page.panels))
+
   var remarks = List<Remark>()
   for page in book.pages {
+    spec to_page = lines_of(remarks)
     for at, placed in page.panels {
-      for conflict in placed.conflicts {
+      invariant lines_of(remarks) == to_page + conflict_lines(page.panels[..at])
+
+      spec to_panel = lines_of(remarks)
+      for done, conflict in placed.conflicts {
+        invariant lines_of(remarks)
+          == to_panel + placed.conflicts[..done].map(_ => placed.panel.line)
+
         message = wording.explain(conflict, page, at, book.limits)
         remarks.push(Remark { line: placed.panel.line, message })
       }
@@ -62,6 +72,12 @@ pub fn conflicts(book: Book) -> List<Remark> {
   }
 
   remarks
+}
+
+spec fn lines_of(remarks: [Remark]) -> [Int] { remarks.map(remark => remark.line) }
+
+spec fn conflict_lines(panels: [Placed]) -> [Int] {
+  panels.flat_map(placed => placed.conflicts.map(_ => placed.panel.line))
 }
 
 pub fn hints(script: Script, limits: Limits, first_page: Positive) -> List<Remark> {
