@@ -192,9 +192,10 @@ proof fn misplacements_agree(
   claim misplacements_among(panels[page.first..page.end], page.number)
     == layout.misplaced_on(footprints, page.first, page.end, page.number % 2 == 0)
 
-  // Only the opener can be a spread, since a spread shares with nothing.
   spec rest = panels[page.first + 1..page.end]
   prove panels[page.first..page.end] == [panels[page.first]] + rest
+
+  // Only the opener can be a spread, since a spread shares with nothing.
   prove rest.count(panel => panel.scale is :spread) == 0
   reveals_agree(rest, footprints[page.first + 1..page.end])
 }

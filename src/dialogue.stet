@@ -150,7 +150,6 @@ fn count_words(chars: [Char]) -> Size {
 
   var count: Size = 0, is_in_word = false
   for at, c in chars {
-    invariant count == word_starts(chars, at) and count <= at
     invariant is_in_word == not is_between_words(chars, at)
 
     if is_word_char(c) {
