@@ -1,5 +1,6 @@
 // These tests run the real main on a simulated machine.
 import server/scenarios { CommandResult, read_file, run_command, write_file }
+import ./drafts { Drafts, ModelPage, ModelPanel }
 
 const story = """
   TITLE: The Door
@@ -212,5 +213,42 @@ test "a warning doesn't change the exit code" with scenarios {
     result = run_command("-", input: "PANEL\nMARA: Hello.")
     expect result.exit_code == 0
       and result.stderr.starts_with("-:2: warning: this looks like a balloon")
+  })
+}
+
+type SmallSpace = Int where 1 <= it <= 12
+type FewWords = Int where 1 <= it <= 40
+data Asked { space: SmallSpace, words: FewWords, first_page: Positive }
+
+// Runs the command, and takes its page breaks from the count of boxes in each row of its plan.
+fn run_drafts(drawn: Drafts, asked: Asked, more: Str = "") -> (CommandResult, List<ModelPage>) {
+  (input, panels) = drafts.typed_out(drawn)
+  result = run_command(
+    "- --space {asked.space} --words {asked.words} --first-page {asked.first_page} {more}",
+    input,
+  )
+
+  sizes = result.stdout.lines().map(row => Int(row.count("["))).filter(size => size > 0)
+  expect sizes.sum() == panels.size
+  (result, drafts.divided(panels, sizes, asked.first_page))
+}
+
+test "a drawn script's documents have all that was typed, as text and as HTML" (
+  drawn: Drafts,
+  asked: Asked,
+) with scenarios {
+  with_tool(() => {
+    for (option, extension) in [("", "txt"), ("--html", "html")] {
+      (_, pages) = run_drafts(drawn, asked, "-o out {option}")
+      for name in ["artist-script", "lettering-list"] {
+        lines = saved("out/{name}.{extension}")
+          .lines()
+          .map(line => "{line.trim()}")
+          .filter(line => not line.trim_chars("=").is_empty())
+        first = lines.find_where(line => line.contains("PAGE")) else panic("there's a page")
+        expect lines[first..]
+          == drafts.document_lines(pages, asked.words, name == "artist-script", extension == "html")
+      }
+    }
   })
 }
