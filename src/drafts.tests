@@ -105,6 +105,13 @@ pub fn ModelPage.is_spread(self) -> Bool { @panels[0].scale is :spread }
 
 pub fn ModelPage.words(self) -> Int { @panels.sum(panel => panel.words) }
 
+pub fn ModelPage.can_be_shared(self, space: Int, word_limit: Int) -> Bool {
+  big_size = if space < 4 { 2 } else { space / 2 }
+  @panels.all(panel => panel.scale is :normal | :big)
+    and @panels.sum(panel => if panel.scale is :big { big_size } else { 1 }) <= space
+    and @words() <= word_limit
+}
+
 pub fn ModelPage.numbers(self) -> Text {
   if @is_spread() { "{@number}-{@number + 1}" } else { "{@number}" }
 }

@@ -220,14 +220,14 @@ type SmallSpace = Int where 1 <= it <= 12
 type FewWords = Int where 1 <= it <= 40
 data Asked { space: SmallSpace, words: FewWords, first_page: Positive }
 
+fn Asked.options(self) -> Text {
+  "--space {@space} --words {@words} --first-page {@first_page}"
+}
+
 // Runs the command, and takes its page breaks from the count of boxes in each row of its plan.
 fn run_drafts(drawn: Drafts, asked: Asked, more: Str = "") -> (CommandResult, List<ModelPage>) {
   (input, panels) = drafts.typed_out(drawn)
-  result = run_command(
-    "- --space {asked.space} --words {asked.words} --first-page {asked.first_page} {more}",
-    input,
-  )
-
+  result = run_command("- {asked.options()} {more}", input)
   sizes = result.stdout.lines().map(row => Int(row.count("["))).filter(size => size > 0)
   expect sizes.sum() == panels.size
   (result, drafts.divided(panels, sizes, asked.first_page))
@@ -250,5 +250,58 @@ test "a drawn script's documents have all that was typed, as text and as HTML" (
           == drafts.document_lines(pages, asked.words, name == "artist-script", extension == "html")
       }
     }
+  })
+}
+
+test "a drawn script's plan keeps the limits that were asked for, and each conflict is told" (
+  drawn: Drafts,
+  asked: Asked,
+) with scenarios {
+  with_tool(() => {
+    (result, pages) = run_drafts(drawn, asked)
+    var rows: List<Text> = ["Page Side Line Words Panels"], told = List<Text>()
+    for page in pages {
+      expect page.panels.size == 1 or page.can_be_shared(asked.space, asked.words)
+
+      var row = "{page.numbers()} {page.side()} {page.panels[0].line} {page.words()}"
+      for at, panel in page.panels {
+        conflicts = page.conflicts(at, asked.words)
+        row.add(
+          " [{panel.marks()}]{if conflicts.is_empty() { "" } else { "!" }}".replace("[]", "[ ]")
+        )
+        for conflict in conflicts { told.push("-:{panel.line}: conflict: {conflict}") }
+      }
+
+      rows.push(row)
+    }
+
+    page_count = pages.size + pages.count(page => page.is_spread())
+    rows.push("")
+    rows.push(
+      "{page_count.with_noun("page")}, {drawn.size.with_noun("panel")}, {told.size.with_noun("conflict")}"
+    )
+    expect result.stdout.lines().map(row => row.words().list().join(" ")) == rows
+    expect result.stderr.lines().filter(line => not line.contains(": hint: ")).map(line => "{line}")
+      == told
+    expect result.exit_code == if told.is_empty() { 0 } else { 1 }
+  })
+}
+
+test "adding a panel at each hint clears a drawn script's reveals and spreads" (
+  drawn: Drafts,
+  asked: Asked,
+) with scenarios {
+  with_tool(() => {
+    (before, _) = run_drafts(drawn, asked)
+    var mended = ""
+    for index, line in drafts.typed_out(drawn).0.lines() {
+      if before.stderr.contains("-:{index + 1}: hint: ") { mended.add("PANEL\n") }
+      mended.add("{line}\n")
+    }
+
+    after = run_command("- {asked.options()}", input: mended)
+    expect after.stderr.lines().all(line => line.contains("spoken words by itself"))
+    expect before.stderr.contains(": hint: ")
+      == ["reveal", "spread"].any(mark => before.stderr.contains(": conflict: this {mark}"))
   })
 }
