@@ -1,4 +1,5 @@
 // These tests run the real main on a simulated machine.
+import tasks
 import server/scenarios { CommandResult, read_file, run_command, write_file }
 import ./drafts { Drafts, ModelPage, ModelPanel }
 
@@ -132,6 +133,39 @@ test "a script that can't be read exits with 2" with scenarios {
   })
 }
 
+test "each kind of mistake is explained at its line" with scenarios {
+  with_tool(() => {
+    input = """
+      Rain.
+      PANEL revael
+      @A hello
+      @A (shout, song): la
+      a\u{7}
+      @A: *oh
+      @A: 5 * 3
+      @A: f**k this s**t
+      no
+      @A: the
+        PANEL.
+      """
+    expect run_command("-", input) == refused("""
+      -:1: error: only one TITLE: line and // comments can come before the first PANEL
+      -:2: error: "revael" isn't big, splash, spread or reveal. Description goes on the next line, after a \\ if it begins with "Panel"
+      -:3: error: a balloon is written as @NAME: text, or @NAME (type): text
+      -:4: error: a balloon can have only one type
+      -:5: error: this line has a control character. Save the script as plain text
+      -:6: error: this emphasis is never closed. For a plain asterisk, write \\*
+      -:7: error: asterisks have to touch the words they stress. For a plain asterisk, write \\*
+      -:8: error: emphasis that starts inside a word has to end in it. For a plain asterisk, write \\*
+      -:9: error: indent this line to continue the balloon, or put a blank line above it if it's description
+      -:11: error: put a blank line above this heading, or a \\ before it if it continues the balloon
+
+      """)
+    expect run_command("-", input: "")
+      == refused("-:1: error: the script has no panels. Begin each with a line that says PANEL\n")
+  })
+}
+
 test "an option that's out of range exits with 2" with scenarios {
   with_tool(() => {
     for option in [
@@ -184,6 +218,10 @@ test "a document never replaces the script" with scenarios {
     expect run_command("lettering-list.txt -o .")
       == refused("pageturn: a document would replace the script. Choose another --out\n")
     expect saved("lettering-list.txt") == story and read_file("artist-script.txt") is none
+
+    write_file("artist-script.html", story)
+    expect run_command("artist-script.html -o . --html").exit_code == 2
+    expect saved("artist-script.html") == story
   })
 }
 
@@ -193,6 +231,41 @@ test "a document that can't be saved exits with 3" with scenarios {
     write_file("out/lettering-list.txt/other", "")
     result = run_command("story -o out")
     expect result.exit_code == 3 and result.stderr.contains("lettering-list.txt")
+  })
+}
+
+const document_paths: List<Text> = ["out/artist-script.txt", "out/lettering-list.txt"]
+
+test "whatever fails, each document is whole, and exit code 0 means that both are new"
+    with scenarios {
+  with_tool(() => {
+    expect run_command("story -o out").exit_code == 0
+    new = document_paths.map(path => saved(path))
+    expect run_command("- -o out", input: "PANEL").exit_code == 0
+    earlier = document_paths.map(path => saved(path))
+
+    exit_code = simulate(() => run_command("story -o out").exit_code)
+    for at, path in document_paths {
+      expect saved(path) == new[at] or (exit_code != 0 and saved(path) == earlier[at])
+    }
+
+    expect saved("story") == story
+  })
+}
+
+test "two runs at once leave each document whole" with scenarios {
+  with_tool(() => {
+    write_file("short", "PANEL")
+    commands = ["story -o out", "short -o out"]
+    var alone = List<Text>()
+    for command in commands {
+      _ = run_command(command)
+      alone.append(document_paths.map(path => saved(path)))
+    }
+
+    codes = simulate(only: [], () => tasks.map_index(2, at => run_command(commands[at]).exit_code))
+    expect codes == [0, 0]
+    for at, path in document_paths { expect [alone[at], alone[at + 2]].has(saved(path)) }
   })
 }
 

@@ -34,3 +34,11 @@ cmp "$sample" linked/mine.txt
 printf 'PANEL reveal\n' > early.txt
 expect_exit 1 "$PROGRAM" early.txt
 expect_text stderr 'early.txt:1: conflict: this reveal opens page 1'
+
+# A plan that can't be printed isn't taken for a clean one.
+if [ -w /dev/full ]; then
+  code=0
+  "$PROGRAM" "$sample" > /dev/full 2> stderr || code=$?
+  [ "$code" = 3 ]
+  expect_text stderr 'standard output'
+fi
