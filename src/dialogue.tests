@@ -31,7 +31,8 @@ test "emphasis that starts inside a word can't leave it, even with more emphasis
 }
 
 test "an accent that's typed after its letter is inside the word" {
-  expect parse(each("é**k this s**t", "e\u{301}**k this s**t", "कु**ा यह सा**ा")) fails :mid_word
+  expect parse(each("é**k this s**t", "e\u{301}**k this s**t", "का**म यह सा**म")) fails :mid_word
+  expect parse("कु**ा यह सा**ा") fails :mid_word
   expect parse("❤\u{fe0f}**love you**").spans == [plain("❤\u{fe0f}"), bold("love you")]
 }
 

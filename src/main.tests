@@ -289,6 +289,14 @@ test "a warning doesn't change the exit code" with scenarios {
   })
 }
 
+test "warnings, conflicts and hints are all told, however many there are" with scenarios {
+  with_tool(() => {
+    told = run_command("- --words 1", input: "PANEL reveal\nJON: Hi.\n@A: a b\n".repeat(200)).stderr
+    expect told.count(": warning: ") == 200 and told.count("spoken words by itself") == 200
+    expect told.count(": conflict: this reveal") == 100 and told.count(": hint: ") == 200
+  })
+}
+
 type SmallSpace = Int where 1 <= it <= 12
 type FewWords = Int where 1 <= it <= 40
 data Asked { space: SmallSpace, words: FewWords, first_page: Positive }

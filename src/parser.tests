@@ -73,6 +73,23 @@ test "every mistake is reported, with its line" {
   expect mistakes_in(each("", "TITLE: Nothing")) == [(1, :no_panels)]
 }
 
+test "a line that can't be read ends the balloon above it" {
+  expect mistakes_in("PANEL\n@A: hi\nPANEL huge\nRain.") == [(3, :bad_line(:unknown_mark("huge")))]
+}
+
+test "mistakes are in the order of their lines, though a balloon's is found at its end" {
+  expect mistakes_in("PANEL\n@A:\n  PANEL") == [(2, :empty_balloon), (3, :heading_in_balloon)]
+}
+
+test "a whole script may be indented" {
+  expect parse("  PANEL\n  @A: hi\n  PANEL").panels.size == 2
+}
+
+test "a title's label may be in any case, and needs a title" {
+  expect parse("{each("TITLE", "Title", "title")}: Rain: Part 2\nPANEL").title == "Rain: Part 2"
+  expect mistakes_in("TITLE:\nPANEL") == [(1, :outside_panel)]
+}
+
 type Entry = description | balloon(Kind) | wrapped_balloon(Kind)
 data Draft { scale: Scale, is_reveal: Bool, entries: List<Entry> }
 

@@ -6,6 +6,11 @@ test "a heading takes marks in any order and case, and ignores a number" {
   expect read_line("PANEL spread") == :heading(Heading { scale: :spread })
 }
 
+test "a heading's punctuation is ignored" {
+  punctuation = each(",", ".", ":", "(", ")", "[", "]", "-", "–", "—")
+  expect read_line("PANEL 2{punctuation}reveal") == :heading(Heading { is_reveal: true })
+}
+
 test "a heading that can't be understood is refused" {
   expect read_line("PANEL revael") fails :unknown_mark("revael")
   expect read_line("Panel borders are jagged.") fails :unknown_mark("borders")
@@ -44,6 +49,7 @@ test "anything else is prose, even if it looks like dialogue" {
     "* a list item",
     "panel.",
     `\*sigh\*`,
+    `\\server`,
   )
   expect read_line("  {text} ") == :prose(text)
   expect read_line(`\Panel borders are jagged.`) == :prose("Panel borders are jagged.")
@@ -54,4 +60,15 @@ test "blank lines, comments and control characters" {
   expect read_line(each("", " \t\u{a0}")) == :blank
   expect read_line("  // PANEL") == :comment
   expect read_line(each("PANEL\rRain.", "a\u{1b}[2J", "a\u{0}")) fails :control_character
+}
+
+test "every control character but a tab is refused" {
+  for code in 0..=0xff {
+    char = Char(u8(code))
+    if char != '\t' and unicode.category(char) is :control {
+      expect read_line("a{char}b") fails :control_character
+    } else {
+      expect read_line("a{char}b") == :prose("a{char}b")
+    }
+  }
 }

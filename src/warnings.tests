@@ -7,12 +7,13 @@ fn warnings_for(line: Str) -> List<Remark> {
 }
 
 test "a balloon without its @ gets a warning" {
-  expect warnings_for(each("JON: Hi.", "ZOË (off): Hi.", "zoë: Hi.", "Caption: Later."))
-    == [Remark { line: 5, message: no_at }]
+  expect warnings_for(
+    each("JON: Hi.", "ZOË (off): Hi.", "zoë: Hi.", "Caption: Later.", "sfx: krak")
+  ) == [Remark { line: 5, message: no_at }]
 }
 
 test "a mark on a line of its own gets a warning" {
-  expect warnings_for(each("REVEAL", "(big reveal)", "panel 2 spread", "PAGE 3"))
+  expect warnings_for(each("REVEAL", "(big reveal)", "panel 2 spread", "PAGE 3", "Splash"))
     == [Remark { line: 5, message: no_panel }]
 }
 

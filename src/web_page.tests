@@ -26,3 +26,7 @@ test "the writer's angle brackets are shown" {
   page = rendered("TITLE: <x>\nPANEL\n<x>\n@<x> (<x>): <x> **<x>**", :artist)
   expect not page.contains("<x>") and page.count("&lt;x&gt;") == 7
 }
+
+test "a page says that it's UTF-8, so that a browser shows accents as they were typed" {
+  expect rendered("PANEL", :artist).starts_with("<!doctype html>\n<meta charset=\"utf-8\">\n")
+}
