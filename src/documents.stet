@@ -26,6 +26,9 @@ pub fn compose(book: Book, audience: Audience) -> Document {
   // Every page and panel is there in order, and under each panel are its conflicts and balloons.
   claim items_shown(result.blocks) == book.pages.flat_map(page => items_on(page))
 
+  // Each page's blocks go in unchanged, so its balloons are still numbered from 1.
+  claim result.blocks == book.pages.flat_map(page => page_blocks(book, page, audience))
+
   var blocks = List<Block>()
   for page in book.pages { blocks.append(page_blocks(book, page, audience)) }
 
