@@ -32,6 +32,7 @@
   column.
 - Description keeps its lines, without their indents or the blank ones, and comes before its panel's
   balloons. Its asterisks aren't emphasis.
+- A line that starts with `\*` or `\\` keeps that backslash, since in a balloon it's an escape.
 - A script is UTF-8. An unknown mark, an unclear asterisk, an empty balloon, a control character or
   text before the first panel is an error. Errors are listed together, and nothing is written.
 - An asterisk is unclear if it's never closed, doesn't touch the words that it stresses, or starts

@@ -70,17 +70,48 @@ read, and 3 if output couldn't be written.
 
 ## What's proved, and what's tested
 
+The proofs cover every input, but only runs that finish, and not one that runs out of memory.
+
 Proved of the pages, for any panels and limits:
 - Every panel appears once, in order, with its own balloons, and no page is empty or skipped.
-- Panels that share a page are within both limits, and a splash or a spread shares with nothing.
+- Panels that share a page are within both limits, and a splash or a spread shares with nothing. A
+  normal panel takes 1 of the space. A big one takes half, rounded down, but at least 2 and at most
+  the page.
 - A panel is marked as a conflict exactly when it's a reveal or a spread that doesn't open a
-  left-hand page, or has too many words by itself. The command exits with 0 only if none is marked.
-- No other page breaks within the limits have fewer conflicts of reveals and spreads.
-- A panel's count of spoken words depends on its balloons alone, and never on its description.
+  left-hand page, or has too many words by itself.
+- No other page breaks within the limits have fewer conflicts of reveals and spreads than are marked.
 
-Only tested:
-- Reading the script, which includes telling description from dialogue, emphasis and counting words.
-- Turning the pages into the printed plan and the two documents, and numbering the balloons.
-- The size of a big panel, and that the plan then has the fewest and most evenly filled pages, which
-  is compared with trying every division of short stories.
-- The hints and warnings.
+Proved of the balloons:
+- A panel's spoken words are the words of all its balloons and captions, and nothing else, so never
+  its description or its sound effects. A word starts at each letter or digit that a space, a dash or
+  an ellipsis separates from the earlier ones.
+- If a balloon's asterisks are accepted, its text keeps every character but the marks, in the bold or
+  italic that they call for. Text without asterisks is never refused for its emphasis.
+- Both documents are made from a list that has every page and panel in order. Under each panel are a
+  mark for each of its conflicts and the text of its balloons, numbered from 1 on each page.
+
+Proved of the command:
+- It lays out the pages once, from the script that you named and the options that you gave. The
+  hints are worked out from the same script and options.
+- It saves nothing but the documents of those pages, and nothing at all for a script that it refuses.
+- If it exits with 0 or 1, other than for `--help`, it has printed the plan of those pages, made a
+  remark at the line of each conflict, and saved both documents if there's an `--out`. The code is 0
+  exactly when no panel is marked.
+- Once the options are accepted, it exits with 2 only if the script can't be read, is refused or
+  would be replaced, and with 3 only if a file or the output fails.
+
+Checked on every run:
+- That neither document is the named script. It's proved that no save skips this check, but another
+  program could still change a link just after it.
+
+Only tested, which is where the proofs stop:
+- Reading the script's lines into panels. That includes telling description from dialogue, a
+  balloon's speaker and type, and which asterisks are refused as unclear.
+- The wording and layout of the plan, the remarks and the documents. That includes each balloon's
+  label and type, the description, the HTML tags and printing the remarks. Drawn scripts are run
+  through the command, and their plan, conflicts and documents, in text and HTML, are compared with
+  a model.
+- That the plan has the fewest and most evenly filled pages, which is compared with trying every
+  division of short stories.
+- The options' defaults and ranges, where the hints point, and the warnings.
+- That each document is whole after a kill, a power loss, a failing disk or two runs at once.
