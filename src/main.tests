@@ -225,6 +225,15 @@ test "a document never replaces the script" with scenarios {
   })
 }
 
+test "a document doesn't replace a script that came through standard input" with scenarios {
+  with_tool(() => {
+    write_file("artist-script.txt", story)
+    expect run_command("- -o .", input: story)
+      == refused("pageturn: a document would replace the script. Choose another --out\n")
+    expect saved("artist-script.txt") == story
+  })
+}
+
 test "a document that can't be saved exits with 3" with scenarios {
   with_tool(() => {
     expect run_command("story -o story").exit_code == 3

@@ -31,6 +31,12 @@ ln -s mine.txt linked/artist-script.txt
 expect_exit 2 "$PROGRAM" linked/mine.txt --out linked
 cmp "$sample" linked/mine.txt
 
+# Nor does giving the script as standard input.
+mkdir redirected
+cp "$sample" redirected/artist-script.txt
+expect_exit 2 "$PROGRAM" - --out redirected < redirected/artist-script.txt
+cmp "$sample" redirected/artist-script.txt
+
 printf 'PANEL reveal\n' > early.txt
 expect_exit 1 "$PROGRAM" early.txt
 expect_text stderr 'early.txt:1: conflict: this reveal opens page 1'
