@@ -83,6 +83,9 @@ fn run(options: Options) -> Outcome {
     if options.script.path() is some(script) { io.is_same_file(script, path) returned false }
   }
 
+  // A pipe doesn't say where its script came from, so no file that holds one is replaced.
+  claim before io.save(path, _, _) { has_found_no_script(path) }
+
   // Exit codes 0 and 1 mean that the book's plan was printed, its documents were saved and its
   // conflicts were told. It's 0 exactly when the book has none.
   claim if result is :planned | :conflicts {
@@ -175,6 +178,12 @@ spec fn is_document(
       } else {
         plain_text.render(document).bytes
       }
+}
+
+// There was no file at `path`, or what it held isn't a script.
+spec fn has_found_no_script(path: Path) -> Bool {
+  (any io.stat(place) returned found { place == path and found?.kind is not some(:file) })
+    or any io.read(place, _) returned contents { place == path and parser.parse(contents) failed _ }
 }
 
 spec fn has_saved_both(options: Options, planned: Book) -> Bool {
