@@ -40,4 +40,6 @@
 - Text that looks like a balloon without its `@` (`NAME:` in capitals, or a known speaker), or like a
   heading (`REVEAL`, `PAGE 3`), gets a warning. That doesn't change the exit code.
 - Each document is replaced whole, one after the other, so a run that's killed or exits with 3 may
-  leave one new and one old. A document never replaces the script that was named.
+  leave one new and one old.
+- A document never replaces the script that was named, or any file that reads as a script without
+  errors. That exits with 2. An earlier document that can't be read isn't replaced, and exits with 3.

@@ -7,7 +7,7 @@ facing pages. It writes an artist's script and a numbered lettering list.
     ./pageturn examples/keeper.txt --out issue-1
 
 That prints the plan, and writes `artist-script.txt` and `lettering-list.txt` in `issue-1`,
-replacing any earlier ones. Without `--out` it only prints the plan.
+replacing any earlier ones, but never a script. Without `--out` it only prints the plan.
 
     Page  Side    Line  Words  Panels
        1  right      3     16  [big]
@@ -97,12 +97,13 @@ Proved of the command:
 - If it exits with 0 or 1, other than for `--help`, it has printed the plan of those pages, made a
   remark at the line of each conflict, and saved both documents if there's an `--out`. The code is 0
   exactly when no panel is marked.
-- Once the options are accepted, it exits with 2 only if the script can't be read, is refused or
-  would be replaced, and with 3 only if a file or the output fails.
+- Once the options are accepted, it exits with 2 only if the script can't be read or is refused, or
+  a script would be replaced, and with 3 only if a file or the output fails.
 
 Checked on every run:
-- That neither document is the named script. It's proved that no save skips this check, but another
-  program could still change a link just after it.
+- That neither document would replace the named script, or any file that reads as a script without
+  errors. It's proved that no save skips this check, but another program could still change a file or
+  a link just after it.
 
 Only tested, which is where the proofs stop:
 - Reading the script's lines into panels. That includes telling description from dialogue, a

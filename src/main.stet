@@ -107,12 +107,15 @@ fn run(options: Options) -> Outcome {
     io.save never called
       and (io.reader_or_stdin failed _
         or io.Reader.read_all failed _
-        or parser.parse failed _
-        or io.is_same_file returned true)
+        or (any io.Reader.read_all returned input { parser.parse(input) failed _ })
+        or io.is_same_file returned true
+        or any io.read returned contents { parser.parse(contents) returned _ })
   }
 
   claim if result is :lost_output {
     io.is_same_file failed _
+      or io.stat failed _
+      or io.read failed _
       or io.make_folders failed _
       or io.save failed _
       or io.write_stdout failed _
@@ -135,7 +138,7 @@ fn run(options: Options) -> Outcome {
     }
 
     if is_in_the_way {
-      io.print_error("pageturn: a document would replace the script. Choose another --out")
+      io.print_error("pageturn: a document would replace a script. Choose another --out")
       return :bad_input
     }
 
@@ -203,8 +206,18 @@ fn document_path(options: Options, folder: Path, audience: Audience) -> Path {
 }
 
 fn would_replace_script(options: Options, folder: Path) -> Bool {
-  script = options.script.path() else return false
-  Audience.all.any(audience => io.is_same_file(script, document_path(options, folder, audience)))
+  Audience.all.any(audience => {
+    path = document_path(options, folder, audience)
+    (options.script.path() is some(script) and io.is_same_file(script, path)) or holds_script(path)
+  })
+}
+
+// An earlier document never passes for one, since its first lines are outside any panel.
+fn holds_script(path: Path) -> Bool {
+  if io.stat(path)?.kind is not some(:file) { return false }
+  contents = io.read(path)
+  _ = parser.parse(contents) catch _ { return false }
+  true
 }
 
 fn save_documents(options: Options, planned: Book, folder: Path) {

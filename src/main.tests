@@ -216,7 +216,7 @@ test "a document never replaces the script" with scenarios {
   with_tool(() => {
     write_file("lettering-list.txt", story)
     expect run_command("lettering-list.txt -o .")
-      == refused("pageturn: a document would replace the script. Choose another --out\n")
+      == refused("pageturn: a document would replace a script. Choose another --out\n")
     expect saved("lettering-list.txt") == story and read_file("artist-script.txt") is none
 
     write_file("artist-script.html", story)
@@ -229,8 +229,28 @@ test "a document doesn't replace a script that came through standard input" with
   with_tool(() => {
     write_file("artist-script.txt", story)
     expect run_command("- -o .", input: story)
-      == refused("pageturn: a document would replace the script. Choose another --out\n")
+      == refused("pageturn: a document would replace a script. Choose another --out\n")
     expect saved("artist-script.txt") == story
+  })
+}
+
+test "no document replaces a script, even one that's only part of the input" with scenarios {
+  with_tool(() => {
+    path = "out/{each("artist-script", "lettering-list")}.{each("txt", "html")}"
+    write_file(path, story)
+    option = if path.ends_with("html") { "--html" } else { "" }
+    expect run_command("- -o out {option}", input: story + "\nPANEL").exit_code == 2
+    expect saved(path) == story
+  })
+}
+
+test "earlier documents are replaced, whatever their title looks like" with scenarios {
+  with_tool(() => {
+    title = each("PANEL", "Panel 1", "TITLE: x", "// x", "@A", `\`)
+    command = "- -o out {each("", "--html")}"
+    for _ in 0..2 {
+      expect run_command(command, input: "TITLE: {title}\nPANEL\n\\PANEL").exit_code == 0
+    }
   })
 }
 
