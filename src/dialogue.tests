@@ -30,6 +30,13 @@ test "emphasis that starts inside a word can't leave it, even with more emphasis
     == [plain("f"), bold("k"), both("n"), bold("g"), plain(" hell")]
 }
 
+test "two curses in one balloon aren't taken for emphasis" {
+  expect parse(
+    each("F**k...s**t!", "sh*t—sh*t", "What the #$*%! Get the #$*% out!")
+  ) fails :mid_word
+  expect parse(`Press "*", then "*"`) fails :stray
+}
+
 test "an accent that's typed after its letter is inside the word" {
   expect parse(each("é**k this s**t", "e\u{301}**k this s**t", "का**म यह सा**म")) fails :mid_word
   expect parse("कु**ा यह सा**ा") fails :mid_word
