@@ -51,9 +51,56 @@ test "words are counted as a reader would count them" {
   expect parse("Привет,\u{a0}мир 3.14").word_count() == 3
 }
 
+const gaps: List<Text> = [
+  " ",
+  "\t",
+  "\u{a0}",
+  "\u{3000}",
+  "--",
+  "---",
+  "–",
+  "—",
+  "...",
+  "....",
+  "…",
+]
+
 test "each kind of space, dash and ellipsis separates words by itself" {
-  gap = each(" ", "\t", "\u{a0}", "\u{3000}", "--", "---", "–", "—", "...", "....", "…")
-  expect parse("yes{gap}no").word_count() == 2
+  expect parse("yes{each(gaps)}no").word_count() == 2
+}
+
+// Words in which the writer means an asterisk to be seen. The _ is where it goes.
+fn words_with_asterisks() -> List<Text> {
+  var words: List<Text> = ["(_)", "[_]", `"_"`, "'_'", "“_”", "‘_’", "<sh_t>"]
+  words.extend(["f_k", "a_", "5_3", "e\u{301}_k", "sh\u{ad}_t", "می\u{200c}_م", "Doom!_,"])
+  for symbol in "!?@#$%^&£€".chars { words.push("#{symbol}_%") }
+  words
+}
+
+test "asterisks that belong to two different words are never paired up as emphasis" {
+  first = each(words_with_asterisks())
+  for second in words_with_asterisks() {
+    for gap in gaps {
+      for asterisks in ["*", "**", "***"] {
+        expect parse("{first}{gap}{second}".replace("_", asterisks)) fails _
+      }
+    }
+  }
+}
+
+test "emphasis that starts with a word may cover several" {
+  before = each("", "so ", "so--", "so...", "(", `"`, "“", "¿", "<", "anti-", "l'", `\*`)
+  for first in ["oh", "#$@!", "$5", "...", "♪", `"oh"`, "(oh)"] {
+    for gap in gaps {
+      expect parse("{before}**{first}{gap}no**").spans.last() == bold("{first}{gap}no")
+    }
+  }
+}
+
+test "emphasis that starts inside a word may take in the punctuation that ends it" {
+  ending = each("...", "--", "—", "…?!", "--!", `..."`)
+  expect parse("N**ooo{ending}** *Not that*").spans
+    == [plain("N"), bold("ooo{ending}"), plain(" "), italic("Not that")]
 }
 
 test "other punctuation doesn't" {
