@@ -35,8 +35,10 @@
 - A line that starts with `\*` or `\\` keeps that backslash, since in a balloon it's an escape.
 - A script is UTF-8. An unknown mark, an unclear asterisk, an empty balloon, a control character or
   text before the first panel is an error. Errors are listed together, and nothing is written.
-- An asterisk is unclear if it's never closed, doesn't touch the words that it stresses, or starts
-  emphasis inside a word that doesn't end in that word.
+- An asterisk is unclear if it's never closed, doesn't touch the words that it stresses, stands alone
+  in quotes or brackets, or starts emphasis inside a word that doesn't end in that word. It's inside a
+  word if it follows a letter, a digit or one of `!?@#$%^&£€`, so write `**$5 million**`, and not
+  `$**5 million**`. Such emphasis may take in a dash or an ellipsis that ends its word.
 - Text that looks like a balloon without its `@` (`NAME:` in capitals, or a known speaker), or like a
   heading (`REVEAL`, `PAGE 3`), gets a warning. That doesn't change the exit code.
 - Each document is replaced whole, one after the other, so a run that's killed or exits with 3 may

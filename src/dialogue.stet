@@ -22,7 +22,7 @@ pub fn parse(text: Str) -> Dialogue {
 
   chars = text.char_list()
   var spans = List<Span>(), span = Span { text: "" }, at = 0
-  var bold_began_mid_word = false, italic_began_mid_word = false
+  var bold_began_mid_word = false, italic_began_mid_word = false, has_word_ended = false
   while at < chars.size {
     invariant 0 <= at <= chars.size
     invariant letters_in(spans)
@@ -35,6 +35,7 @@ pub fn parse(text: Str) -> Dialogue {
 
     if chars[at] == '*' {
       end = end_of_asterisks(chars, at)
+      if is_quoted(chars, at, end) { fail EmphasisError.stray }
       next = next_span(span, end - at, chars.get(at - 1), chars.get(end))
 
       // This step and the one below keep the proof's search short.
@@ -52,7 +53,13 @@ pub fn parse(text: Str) -> Dialogue {
 
     if chars[at] == '\\' and chars.get(at + 1) is some('*' | '\\') { at += 1 }
     began_mid_word = bold_began_mid_word or italic_began_mid_word
-    if began_mid_word and chars[at].is_space() { fail EmphasisError.mid_word }
+
+    // It may take in a dash or an ellipsis that ends its word, but not the word after that.
+    has_word_ended = began_mid_word and (has_word_ended or starts_with_separator(chars[at..]))
+    if has_word_ended and (chars[at].is_space() or can_spell_curse(chars[at])) {
+      fail EmphasisError.mid_word
+    }
+
     spec before = span
     span.text.push_char(chars[at])
 
@@ -127,13 +134,33 @@ fn is_stressed(span: Span) -> Bool { span.is_bold or span.is_italic }
 
 fn is_ink(char: Char?) -> Bool { char is some(c) and not c.is_space() }
 
-fn is_inside_word(chars: [Char], at: Int) -> Bool {
-  chars[..at].last_where(c => not is_combining_mark(c)) is some(before) and is_word_char(before)
+// Whether the asterisks in start..end stand alone, as in (*) or "*".
+fn is_quoted(chars: [Char], start: Size, end: Size) -> Bool {
+  (some(open), some(close)) = (chars.get(start - 1), chars.get(end)) else return false
+  match (open, close) {
+    ('(', ')') | ('[', ']') | ('“', '”') | ('‘', '’') => true
+    // A straight quote that touches a word belongs to that word, as in '*runnin'*'.
+    ('"', '"') | ('\'', '\'') => not (is_word_at(chars, start - 2) or is_word_at(chars, end + 1))
+    else => false
+  }
 }
 
-// Such as an accent, which belongs to the character before it.
-fn is_combining_mark(c: Char) -> Bool {
+fn is_word_at(chars: [Char], at: Int) -> Bool { chars.get(at) is some(c) and is_word_char(c) }
+
+fn is_inside_word(chars: [Char], at: Int) -> Bool {
+  before = chars[..at].last_where(c => not is_attached(c)) else return false
+  can_spell_curse(before) or before is '!' | '?'
+}
+
+// Such as an accent or a soft hyphen, which belongs to the character before it.
+fn is_attached(c: Char) -> Bool {
   unicode.category(c) is :nonspacing_mark | :spacing_mark | :enclosing_mark
+    or unicode.is_default_ignorable(c)
+}
+
+// Comics spell curses with symbols too, as in "#$*%".
+fn can_spell_curse(c: Char) -> Bool {
+  is_word_char(c) or c is '@' | '#' | '$' | '%' | '^' | '&' | '£' | '€'
 }
 
 fn is_word_char(c: Char) -> Bool { unicode.is_letter(c) or unicode.is_digit(c) }

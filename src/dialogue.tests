@@ -10,6 +10,7 @@ test "asterisks mark emphasis" {
   expect parse("*I said **no** twice*").spans == [italic("I said "), both("no"), italic(" twice")]
   expect parse("un**believ**able, yes").spans == [plain("un"), bold("believ"), plain("able, yes")]
   expect parse("*a**b**c d*").spans == [italic("a"), both("b"), italic("c d")]
+  expect parse("'*runnin'*'").spans == [plain("'"), italic("runnin'"), plain("'")]
   expect parse("well--**not now**").spans == [plain("well--"), bold("not now")]
 }
 
