@@ -81,6 +81,11 @@ test "mistakes are in the order of their lines, though a balloon's is found at i
   expect mistakes_in("PANEL\n@A:\n  PANEL") == [(2, :empty_balloon), (3, :heading_in_balloon)]
 }
 
+test "a word processor's line break doesn't hide a panel in a balloon" {
+  text = "PANEL\n@JON: Hi.\u{2028}PANEL reveal\u{2028}The killer is Tam."
+  expect mistakes_in(text).map(((line, _)) => line) == [2]
+}
+
 test "a whole script may be indented" {
   expect parse("  PANEL\n  @A: hi\n  PANEL").panels.size == 2
 }
