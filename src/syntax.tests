@@ -62,11 +62,13 @@ test "blank lines, comments and control characters" {
   expect read_line(each("PANEL\rRain.", "a\u{1b}[2J", "a\u{0}")) fails :control_character
 }
 
-test "every control character but a tab is refused" {
-  for code in 0..=0xff {
-    char = Char(u8(code))
+test "every line break and control character but a tab is refused, and no other character is" {
+  for code in 0..=0x10ffff {
+    char = Char.of(u32(code)) else continue
     if char != '\t' and unicode.category(char) is :control {
       expect read_line("a{char}b") fails :control_character
+    } else if unicode.category(char) is :line_separator | :paragraph_separator {
+      expect read_line("a{char}b") fails _
     } else {
       expect read_line("a{char}b") == :prose("a{char}b")
     }
