@@ -33,8 +33,9 @@
 - Description keeps its lines, without their indents or the blank ones, and comes before its panel's
   balloons. Its asterisks aren't emphasis.
 - A line that starts with `\*` or `\\` keeps that backslash, since in a balloon it's an escape.
-- A script is UTF-8. An unknown mark, an unclear asterisk, an empty balloon, a control character or
-  text before the first panel is an error. Errors are listed together, and nothing is written.
+- A script is UTF-8. An unknown mark, an unclear asterisk, an empty balloon, a control character, a
+  soft line break (U+2028 or U+2029) or text before the first panel is an error. Errors are listed
+  together, and nothing is written.
 - An asterisk is unclear if it's never closed, doesn't touch the words that it stresses, stands alone
   in quotes or brackets, or starts emphasis inside a word that doesn't end in that word. It's inside a
   word if it follows a letter, a digit or one of `!?@#$%^&£€`, so write `**$5 million**`, and not

@@ -147,6 +147,7 @@ test "each kind of mistake is explained at its line" with scenarios {
       no
       @A: the
         PANEL.
+      a\u{2028}b
       """
     expect run_command("-", input) == refused("""
       -:1: error: only one TITLE: line and // comments can come before the first PANEL
@@ -159,6 +160,7 @@ test "each kind of mistake is explained at its line" with scenarios {
       -:8: error: emphasis that starts inside a word has to end in it. For a plain asterisk, write \\*
       -:9: error: indent this line to continue the balloon, or put a blank line above it if it's description
       -:11: error: put a blank line above this heading, or a \\ before it if it continues the balloon
+      -:12: error: this line has a soft line break (U+2028 or U+2029). Type a plain Return there
 
       """)
     expect run_command("-", input: "")

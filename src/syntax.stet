@@ -9,7 +9,13 @@ pub data Heading { scale: Scale = :normal, is_reveal: Bool = false }
 // The first line of a balloon, such as "@MARA (whisper, off): Over here."
 pub data Cue { speaker: Text?, kind: Kind, notes: List<Text>, text: Text }
 
-pub type Problem = unknown_mark(Text) | two_sizes | bad_cue | two_kinds | control_character
+pub type Problem =
+  | unknown_mark(Text)
+  | two_sizes
+  | bad_cue
+  | two_kinds
+  | control_character
+  | soft_break
 
 pub fn Problem.message(self) -> Text {
   match self {
@@ -20,11 +26,16 @@ pub fn Problem.message(self) -> Text {
     :bad_cue => "a balloon is written as @NAME: text, or @NAME (type): text"
     :two_kinds => "a balloon can have only one type"
     :control_character => "this line has a control character. Save the script as plain text"
+    :soft_break => "this line has a soft line break (U+2028 or U+2029). Type a plain Return there"
   }
 }
 
 pub fn read_line(line: Str) -> Line {
   if line.chars.any(c => is_control(c)) { fail Problem.control_character }
+
+  // Some editors show these as new lines and others don't, so the writer could mean either.
+  if line.chars.any(c => c is '\u{2028}' | '\u{2029}') { fail Problem.soft_break }
+
   text = unicode.trim(line)
   if text.is_empty() { return :blank }
   if text.starts_with("//") { return :comment }

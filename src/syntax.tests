@@ -68,7 +68,7 @@ test "every line break and control character but a tab is refused, and no other 
     if char != '\t' and unicode.category(char) is :control {
       expect read_line("a{char}b") fails :control_character
     } else if unicode.category(char) is :line_separator | :paragraph_separator {
-      expect read_line("a{char}b") fails _
+      expect read_line("a{char}b") fails :soft_break
     } else {
       expect read_line("a{char}b") == :prose("a{char}b")
     }
