@@ -86,6 +86,12 @@ test "a word processor's line break doesn't hide a panel in a balloon" {
   expect mistakes_in(text).map(((line, _)) => line) == [2]
 }
 
+test "two files that each begin with a byte order mark can be joined" {
+  first = "\u{feff}PANEL\nRain.\n"
+  expect parse(first + "\u{feff}// Tam did it.\nPANEL").panels[0].description == ["Rain."]
+  expect parse(first + "\u{feff}PANEL reveal").panels.map(it => it.is_reveal) == [false, true]
+}
+
 test "a whole script may be indented" {
   expect parse("  PANEL\n  @A: hi\n  PANEL").panels.size == 2
 }
