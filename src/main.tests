@@ -399,6 +399,37 @@ test "a drawn script's plan keeps the limits that were asked for, and each confl
   })
 }
 
+table Invisible   | typed: Str {
+  nothing         | ""
+  byte_order_mark | "\u{feff}"
+  zero_width      | "\u{200b}"
+  word_joiner     | "\u{2060}"
+  right_to_left   | "\u{200f}"
+  soft_hyphen     | "\u{ad}"
+}
+
+fn visible(text: Str) -> Text {
+  var shown: Text = text
+  for mark in Invisible.all[1..] { shown = shown.replace(mark.typed, "") }
+  shown
+}
+
+test "invisible characters in a line's indent don't change what a drawn script means" (
+  drawn: Drafts,
+  marks: [Invisible; 7],
+) with scenarios {
+  with_tool(() => {
+    plain = drafts.typed_out(drawn).0 + "// Secret.\n\n\\NOTE: rain\nJON: Hi.\nREVEAL\n"
+    var marked = ""
+    for at, line in plain.lines() {
+      marked.add("{marks[at % 7].typed} {marks[at % 5].typed}{line}\n")
+    }
+
+    expect run_command("- -o marked", input: marked) == run_command("- -o plain", input: plain)
+    expect visible(saved("marked/artist-script.txt")) == saved("plain/artist-script.txt")
+  })
+}
+
 test "adding a panel at each hint clears a drawn script's reveals and spreads" (
   drawn: Drafts,
   asked: Asked,
