@@ -29,7 +29,8 @@
 - Panels and balloons are numbered from 1 on each page or spread. A number after `PANEL` is ignored.
 - Anything in a balloon's parentheses that isn't a type is passed on as a note.
 - A line continues a balloon if it's indented further than the `@`. A tab reaches the next eighth
-  column.
+  column. Invisible characters in an indent, such as a byte order mark or a mark of direction, take
+  no room and are dropped with it.
 - Description keeps its lines, without their indents or the blank ones, and comes before its panel's
   balloons. Its asterisks aren't emphasis.
 - A line that starts with `\*` or `\\` keeps that backslash, since in a balloon it's an escape.

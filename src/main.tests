@@ -408,12 +408,6 @@ table Invisible   | typed: Str {
   soft_hyphen     | "\u{ad}"
 }
 
-fn visible(text: Str) -> Text {
-  var shown: Text = text
-  for mark in Invisible.all[1..] { shown = shown.replace(mark.typed, "") }
-  shown
-}
-
 test "invisible characters in a line's indent don't change what a drawn script means" (
   drawn: Drafts,
   marks: [Invisible; 7],
@@ -426,7 +420,7 @@ test "invisible characters in a line's indent don't change what a drawn script m
     }
 
     expect run_command("- -o marked", input: marked) == run_command("- -o plain", input: plain)
-    expect visible(saved("marked/artist-script.txt")) == saved("plain/artist-script.txt")
+    expect saved("marked/artist-script.txt") == saved("plain/artist-script.txt")
   })
 }
 

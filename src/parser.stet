@@ -90,10 +90,10 @@ fn Parser.add_line(edit self, line: Int, text: Str) {
 
 // In columns, with a tab stop at every eighth.
 fn indent_of(line: Str) -> Int {
-  (spaces, _) = unicode.split_prefix_where(line, c => c.is_space())
+  (indent, _) = syntax.split_indent(line)
   var columns = 0
-  for c in spaces.chars {
-    columns += if c == '\t' { 8 - columns % 8 } else { 1 }
+  for c in indent.chars {
+    columns += if c == '\t' { 8 - columns % 8 } else if c.is_space() { 1 } else { 0 }
   }
 
   columns

@@ -36,7 +36,7 @@ pub fn read_line(line: Str) -> Line {
   // Some editors show these as new lines and others don't, so the writer could mean either.
   if line.chars.any(c => c is '\u{2028}' | '\u{2029}') { fail Problem.soft_break }
 
-  text = unicode.trim(line)
+  text = unicode.trim(split_indent(line).1)
   if text.is_empty() { return :blank }
   if text.starts_with("//") { return :comment }
   if text.strip_prefix(`\`) is some(rest) {
@@ -51,6 +51,12 @@ pub fn read_line(line: Str) -> Line {
   (first_word, rest) = unicode.split_prefix_where(text, c => unicode.is_letter(c))
   if first_word is "PANEL" | "Panel" { return :heading(read_marks(rest)) }
   :prose(text)
+}
+
+// Returns a line's indent, and the rest of it. What can't be seen, such as a byte order mark, is
+// part of the indent, so that it can't turn a heading, a balloon or a comment into description.
+pub fn split_indent(line: Str) -> (Str, Str) {
+  unicode.split_prefix_where(line, c => c.is_space() or unicode.is_default_ignorable(c))
 }
 
 fn is_control(c: Char) -> Bool { c != '\t' and (Int(c) < 0x20 or 0x7f <= Int(c) <= 0x9f) }

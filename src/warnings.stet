@@ -17,7 +17,7 @@ pub fn find(text: Str, script: Script) -> List<Remark> {
   var remarks = List<Remark>()
   for index, typed in text.lines() {
     line = index + 1
-    if line < script.panels[0].line or unicode.trim(typed).starts_with(`\`) { continue }
+    if line < script.panels[0].line or syntax.split_indent(typed).1.starts_with(`\`) { continue }
     read = syntax.read_line(typed) catch _ { panic("the parser accepted every line") }
     :prose(prose) = read else continue
     if looks_like_heading(prose) {
