@@ -7,6 +7,18 @@
   conflict.
 - Should a script with a conflict still get its documents? Here it does, with each conflict marked
   at its panel, and the exit code says that there was one.
+- Should emphasis be allowed to start or end inside a word? Here it is, for `un**believ**able` and
+  for languages without spaces. So `m*therf*cker`, `sh*t,sh*t`, `2*3*4` and `*Oh sh*t, oh sh*t*` lose
+  their asterisks in HTML, with no warning. The alternative is to refuse them all, or to warn.
+- Is one split spread better than two early reveals? Here it is, since conflicts are only counted. So
+  the planner can split a spread that other breaks would have kept facing. The alternative is to keep
+  spreads facing first, and report more conflicts.
+- How should Chinese, Japanese or Thai dialogue count? Here a sentence without spaces is one word, so
+  `--words` hardly limits it. The alternative is to count its characters.
+- Should an indented line after a balloon and a blank line get a warning? Here it's description, with
+  none, so a balloon's second paragraph goes unlettered.
+- Should a run remove the other format's documents? Here `--html` leaves an earlier run's `.txt` files
+  beside the new ones, out of date, and the other way round.
 
 ## Rules that must always hold
 1. My panels stay in the order I wrote them, and none is lost or repeated.
@@ -15,7 +27,7 @@
 4. No page has more panels or spoken words than my limits allow. If one panel has too many words by
    itself, I'm told.
 5. Description never counts toward the dialogue limit.
-6. I'm not told of a conflict that other page breaks would have avoided.
+6. I'm not told of more conflicts than the best page breaks would have.
 
 ## Other rules
 - Among plans with equally few conflicts, the planner prefers, in order: fewer split spreads, later
@@ -28,9 +40,9 @@
   So "well-oiled" is one word, and so is a whole sentence in a language that has no spaces.
 - Panels and balloons are numbered from 1 on each page or spread. A number after `PANEL` is ignored.
 - Anything in a balloon's parentheses that isn't a type is passed on as a note.
-- A line continues a balloon if it's indented further than the `@`. A tab reaches the next eighth
-  column. Invisible characters in an indent, such as a byte order mark or a mark of direction, take
-  no room and are dropped with it.
+- A line continues a balloon if it's indented further than the `@`, with no blank line between, and
+  doesn't begin with `@` or `//`. A tab reaches the next eighth column. Invisible characters in an
+  indent, such as a byte order mark or a mark of direction, take no room and are dropped with it.
 - Description keeps its lines, without their indents or the blank ones, and comes before its panel's
   balloons. Its asterisks aren't emphasis.
 - A line that starts with `\*` or `\\` keeps that backslash, since in a balloon it's an escape.

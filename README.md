@@ -49,7 +49,9 @@ Give `-` as the script to read standard input.
 - **Balloons** begin with `@`. In parentheses goes a type (`speech`, `thought`, `whisper`, `shout`,
   `radio`, `song`, `caption` or `sfx`), and any notes for the letterer. `@CAPTION:` and `@SFX:` need
   no speaker. Leave a blank line between a balloon and any description after it.
-- **Emphasis** in a balloon is `*italic*`, `**bold**` or `***both***`. Write `\*` for an asterisk.
+- **Emphasis** in a balloon is `*italic*`, `**bold**` or `***both***`. Write `\*` for an asterisk,
+  since the two in `m*therf*cker` would be read as italic.
+- **A comment** takes a whole line. After other text, `//` is ordinary text, and is lettered.
 - **Spoken words** are those in balloons and captions, but not in sound effects.
 - **A `\` at the start of a line** makes it ordinary text, even if it goes on with `Panel` or `@`.
 
@@ -86,7 +88,8 @@ Proved of the balloons:
   its description or its sound effects. A word starts at each letter or digit that a space, a dash or
   an ellipsis separates from the earlier ones.
 - If a balloon's asterisks are accepted, its text keeps every character but the marks, in the bold or
-  italic that they call for. Text without asterisks is never refused for its emphasis.
+  italic that they call for. Every asterisk without a `\` counts as a mark. Text without asterisks is
+  never refused for its emphasis.
 - Both documents are made from a list that has every page and panel in order. Under each panel are a
   mark for each of its conflicts and the text of its balloons, numbered from 1 on each page.
 
@@ -114,5 +117,6 @@ Only tested, which is where the proofs stop:
   a model.
 - That the plan has the fewest and most evenly filled pages, which is compared with trying every
   division of short stories.
-- The options' defaults and ranges, where the hints point, and the warnings.
+- The documents' file names, the options' defaults and ranges, where the hints point, and the
+  warnings.
 - That each document is whole after a kill, a power loss, a failing disk or two runs at once.
