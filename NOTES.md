@@ -1,25 +1,4 @@
 # Notes
-## Open questions
-- Are captions "spoken words"? Here they are, since they fill a page as balloons do. Sound effects
-  aren't.
-- May the planner add a blank page to move a reveal or a spread? Here it never does, since that
-  changes the book. It spreads the panels over more pages if that helps, and otherwise reports the
-  conflict.
-- Should a script with a conflict still get its documents? Here it does, with each conflict marked
-  at its panel, and the exit code says that there was one.
-- Should emphasis be allowed to start or end inside a word? Here it is, for `un**believ**able` and
-  for languages without spaces. So `m*therf*cker`, `sh*t,sh*t`, `2*3*4` and `*Oh sh*t, oh sh*t*` lose
-  their asterisks in HTML, with no warning. The alternative is to refuse them all, or to warn.
-- Is one split spread better than two early reveals? Here it is, since conflicts are only counted. So
-  the planner can split a spread that other breaks would have kept facing. The alternative is to keep
-  spreads facing first, and report more conflicts.
-- How should Chinese, Japanese or Thai dialogue count? Here a sentence without spaces is one word, so
-  `--words` hardly limits it. The alternative is to count its characters.
-- Should an indented line after a balloon and a blank line get a warning? Here it's description, with
-  none, so a balloon's second paragraph goes unlettered.
-- Should a run remove the other format's documents? Here `--html` leaves an earlier run's `.txt` files
-  beside the new ones, out of date, and the other way round.
-
 ## Rules that must always hold
 1. My panels stay in the order I wrote them, and none is lost or repeated.
 2. Each balloon stays with its panel, and keeps its words, its emphasis and its type.
@@ -28,10 +7,18 @@
    itself, I'm told.
 5. Description never counts toward the dialogue limit.
 6. I'm not told of more conflicts than the best page breaks would have.
+7. Of the plans with the same conflicts, I never get a longer one than I need.
+8. If an asterisk inside a word is taken for emphasis, I'm told.
+9. A warning never changes my pages, my documents or the exit code.
 
 ## Other rules
-- Among plans with equally few conflicts, the planner prefers, in order: fewer split spreads, later
-  conflicts, fewer pages, spare room shared evenly, and fuller pages first.
+- The fewest conflicts come first, even if that splits a spread. Among plans with equally few, the
+  planner prefers, in order: fewer split spreads, later conflicts, fewer pages, spare room shared
+  evenly, and fuller pages first. Evenly shared means the least sum of the squares of each page's
+  spare room.
+- The planner never adds a blank page.
+- A script with a conflict still gets its documents, with each conflict marked at its panel.
+- Captions count as spoken words, and sound effects don't.
 - A big panel takes half of `--space`, rounded down, but at least 2 and at most the page.
 - A spread is one panel. A spread that can't face still takes two page numbers.
 - A story that starts on an even page counts as following a page turn. It may end on either side.
@@ -45,7 +32,8 @@
   indent, such as a byte order mark or a mark of direction, take no room and are dropped with it.
 - Description keeps its lines, without their indents or the blank ones, and comes before its panel's
   balloons. Its asterisks aren't emphasis.
-- A line that starts with `\*` or `\\` keeps that backslash, since in a balloon it's an escape.
+- A line that starts with `\*` or `\\` keeps that backslash, since in a balloon it's an escape. So
+  does a line of description.
 - A script is UTF-8. An unknown mark, an unclear asterisk, an empty balloon, a control character, a
   soft line break (U+2028 or U+2029) or text before the first panel is an error. Errors are listed
   together, and nothing is written.
@@ -57,5 +45,6 @@
   heading (`REVEAL`, `PAGE 3`), gets a warning. That doesn't change the exit code.
 - Each document is replaced whole, one after the other, so a run that's killed or exits with 3 may
   leave one new and one old.
+- A run never removes the other format's documents.
 - A document never replaces the script that was named, or any file that reads as a script without
   errors. That exits with 2. An earlier document that can't be read isn't replaced, and exits with 3.

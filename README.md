@@ -8,6 +8,8 @@ facing pages. It writes an artist's script and a numbered lettering list.
 
 That prints the plan, and writes `artist-script.txt` and `lettering-list.txt` in `issue-1`,
 replacing any earlier ones, but never a script. Without `--out` it only prints the plan.
+A run never removes the other format's documents, so `--html` leaves any earlier `.txt` ones as they
+were, and the other way round.
 
     Page  Side    Line  Words  Panels
        1  right      3     16  [big]
@@ -52,7 +54,8 @@ Give `-` as the script to read standard input.
 - **Emphasis** in a balloon is `*italic*`, `**bold**` or `***both***`. Write `\*` for an asterisk,
   since the two in `m*therf*cker` would be read as italic.
 - **A comment** takes a whole line. After other text, `//` is ordinary text, and is lettered.
-- **Spoken words** are those in balloons and captions, but not in sound effects.
+- **Spoken words** are those in balloons and captions, but not in sound effects. A sentence without
+  spaces is one word, so `--words` hardly limits Chinese, Japanese or Thai.
 - **A `\` at the start of a line** makes it ordinary text, even if it goes on with `Panel` or `@`.
 
 ## Conflicts
