@@ -52,6 +52,10 @@ test "words are counted as a reader would count them" {
   expect parse("Привет,\u{a0}мир 3.14").word_count() == 3
 }
 
+test "a sentence without spaces is one word" {
+  expect parse(each("我不知道，你在说什么。", "それは知らなかった。", "ฉันไม่รู้")).word_count() == 1
+}
+
 const gaps: List<Text> = [
   " ",
   "\t",

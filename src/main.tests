@@ -312,6 +312,25 @@ test "--html writes web pages, and needs a folder" with scenarios {
   })
 }
 
+test "a run leaves the other format's documents alone" with scenarios {
+  with_tool(() => {
+    (first, second, extension) = each(("", "--html", "txt"), ("--html", "", "html"))
+    paths = ["out/artist-script.{extension}", "out/lettering-list.{extension}"]
+    expect run_command("story -o out {first}").exit_code == 0
+    earlier = paths.map(path => saved(path))
+    expect run_command("- -o out {second}", input: "PANEL").exit_code == 0
+    expect paths.map(path => saved(path)) == earlier
+  })
+}
+
+test "description that starts with an escape keeps its backslash" with scenarios {
+  with_tool(() => {
+    line = each(`\*sigh\*`, `\\server`)
+    expect run_command("- -o out", input: "PANEL\n{line}").exit_code == 0
+    expect saved("out/artist-script.txt").ends_with("\n  {line}\n")
+  })
+}
+
 test "a warning doesn't change the exit code" with scenarios {
   with_tool(() => {
     result = run_command("-", input: "PANEL\nMARA: Hello.")

@@ -57,6 +57,10 @@ test "of two reveals that clash the later is misplaced, and doesn't spoil the ne
   expect planned("n n! n! s n!") == "1:1 2:2 3:1 4:1"
 }
 
+test "a spread is split if that saves two reveals" {
+  expect planned("n n n d s n! s n!") == "1:2 2:1 3:1 5:1 6:1 7:1 8:1"
+}
+
 // The model tries every way to break the story into pages.
 data Score { misplaced: Int, split_spreads: Int, earliness: Int, pages: Int, unevenness: Int }
 Score is Ordered
