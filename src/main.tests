@@ -339,6 +339,35 @@ test "a warning doesn't change the exit code" with scenarios {
   })
 }
 
+fn one_panel_plan(words: Int) -> Text {
+  """
+    Page  Side   Line  Words  Panels
+       1  right     1      {words}  [ ]
+
+    1 page, 1 panel, 0 conflicts
+
+    """
+}
+
+test "emphasis inside a word gets a warning at the balloon's @" with scenarios {
+  with_tool(() => {
+    (balloons, line, words) = each(
+      ("@A: You m*therf*cker!", 2, 2),
+      ("@A: Fine.\n@B: That is\n  **un**believable.", 3, 4),
+      ("@A: What the #$*%&*!", 2, 2),
+      ("@A: f*ck-sh*t", 2, 1),
+      ("@SFX: 2*3*4", 2, 0),
+      ("@A: *Oh sh*t, oh sh*t*", 2, 4),
+    )
+    write_file("s.txt", "PANEL\n{balloons}\n")
+    expect run_command("s.txt {each("", "--out o", "--html --out o")}") == CommandResult {
+      stdout: one_panel_plan(words),
+      stderr: "s.txt:{line}: warning: this balloon has emphasis inside a word. "
+        + "For a plain asterisk, write \\*\n",
+    }
+  })
+}
+
 test "warnings, conflicts and hints are all told, however many there are" with scenarios {
   with_tool(() => {
     told = run_command("- --words 1", input: "PANEL reveal\nJON: Hi.\n@A: a b\n".repeat(200)).stderr
