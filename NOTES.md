@@ -42,7 +42,11 @@
   word if it follows a letter, a digit or one of `!?@#$%^&£€`, so write `**$5 million**`, and not
   `$**5 million**`. Such emphasis may take in a dash or an ellipsis that ends its word.
 - Text that looks like a balloon without its `@` (`NAME:` in capitals, or a known speaker), or like a
-  heading (`REVEAL`, `PAGE 3`), gets a warning. That doesn't change the exit code.
+  heading (`REVEAL`, `PAGE 3`), gets a warning.
+- A balloon gets one warning, at the line of its `@`, if any of its emphasis starts inside a word, or
+  ends directly before a letter or a digit. An accent or an invisible character in between doesn't
+  count. That's where rule 8 stops: `**Mara**'s` gets none, and so nor does `*What the #$*%`.
+- Warnings come in line order, on every run that prints its plan.
 - Each document is replaced whole, one after the other, so a run that's killed or exits with 3 may
   leave one new and one old.
 - A run never removes the other format's documents.

@@ -52,7 +52,8 @@ Give `-` as the script to read standard input.
   `radio`, `song`, `caption` or `sfx`), and any notes for the letterer. `@CAPTION:` and `@SFX:` need
   no speaker. Leave a blank line between a balloon and any description after it.
 - **Emphasis** in a balloon is `*italic*`, `**bold**` or `***both***`. Write `\*` for an asterisk,
-  since the two in `m*therf*cker` would be read as italic.
+  since the two in `m*therf*cker` would be read as italic. Emphasis inside a word gets a warning,
+  even where you mean it, as in `un**believ**able`.
 - **A comment** takes a whole line. After other text, `//` is ordinary text, and is lettered.
 - **Spoken words** are those in balloons and captions, but not in sound effects. A sentence without
   spaces is one word, so `--words` hardly limits Chinese, Japanese or Thai.

@@ -4,7 +4,12 @@ import unicode
 // A stretch of text that's lettered in one style.
 pub data Span { text: Text, is_bold: Bool = false, is_italic: Bool = false }
 
-pub type Dialogue { pub readonly as_typed: Text, pub readonly spans: List<Span> }
+pub type Dialogue {
+  pub readonly as_typed: Text,
+  pub readonly spans: List<Span>,
+  // As in "un**believ**able", which can't be told from a curse such as "m*therf*cker".
+  pub readonly has_emphasis_in_word: Bool,
+}
   // The spans, which HTML shows, have the letters and the emphasis of the text that was typed.
   claim letters_in(@spans) == lettering(@as_typed.chars.remaining(), false, false)
 
@@ -23,6 +28,7 @@ pub fn parse(text: Str) -> Dialogue {
   chars = text.char_list()
   var spans = List<Span>(), span = Span { text: "" }, at = 0
   var bold_began_mid_word = false, italic_began_mid_word = false, has_word_ended = false
+  var has_emphasis_in_word = false
   while at < chars.size {
     invariant 0 <= at <= chars.size
     invariant letters_in(spans)
@@ -45,6 +51,11 @@ pub fn parse(text: Str) -> Dialogue {
       is_mid_word = is_inside_word(chars, at)
       if next.is_bold != span.is_bold { bold_began_mid_word = next.is_bold and is_mid_word }
       if next.is_italic != span.is_italic { italic_began_mid_word = next.is_italic and is_mid_word }
+      if (opens(span, next) and is_mid_word)
+          or (opens(next, span) and does_word_go_on(chars, end)) {
+        has_emphasis_in_word = true
+      }
+
       if not span.text.is_empty() { spans.push(span) }
       span = next
       at = end
@@ -72,7 +83,7 @@ pub fn parse(text: Str) -> Dialogue {
 
   if is_stressed(span) { fail EmphasisError.unclosed }
   if not span.text.is_empty() { spans.push(span) }
-  Dialogue { as_typed: text, spans }
+  Dialogue { as_typed: text, spans, has_emphasis_in_word }
 }
 
 spec data Letter { char: Char, is_bold: Bool, is_italic: Bool }
@@ -150,6 +161,10 @@ fn is_word_at(chars: [Char], at: Int) -> Bool { chars.get(at) is some(c) and is_
 fn is_inside_word(chars: [Char], at: Int) -> Bool {
   before = chars[..at].last_where(c => not is_attached(c)) else return false
   can_spell_curse(before) or before is '!' | '?'
+}
+
+fn does_word_go_on(chars: [Char], at: Int) -> Bool {
+  chars[at..].first_where(c => not is_attached(c)) is some(after) and is_word_char(after)
 }
 
 // Such as an accent or a soft hyphen, which belongs to the character before it.

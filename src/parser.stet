@@ -133,6 +133,7 @@ fn Parser.close_balloon(edit self) {
   words = dialogue.parse(cue.text) catch error { return @refuse(line, :bad_emphasis(error)) }
   edit panel = @script.panels.last() else return @refuse(line, :outside_panel)
   panel.balloons.push(Balloon {
+    line,
     speaker: cue.speaker,
     kind: cue.kind,
     notes: cue.notes,

@@ -32,12 +32,19 @@ test "a script has a title, and panels with description and balloons" {
       description: ["A lighthouse.", "CLOSE ON: the lamp.", "Rain falls."],
       balloons: [
         Balloon {
+          line: 7,
           speaker: "MARA",
           kind: :whisper,
           notes: ["off"],
           dialogue: dialogue.parse("Is **anyone there**?"),
         },
-        Balloon { speaker: none, kind: :sfx, notes: [], dialogue: dialogue.parse("KRAK BOOM") },
+        Balloon {
+          line: 9,
+          speaker: none,
+          kind: :sfx,
+          notes: [],
+          dialogue: dialogue.parse("KRAK BOOM"),
+        },
       ],
     },
     Panel { line: 13, is_reveal: true },

@@ -15,6 +15,7 @@ pub data Panel {
 pub type Scale = normal | big | splash | spread
 
 pub data Balloon {
+  line: Int,       // where its @ is in the script's file
   speaker: Text?,  // none for a caption or a sound effect that names nobody
   kind: Kind,
   notes: List<Text>,  // directions for the letterer, such as "off"

@@ -1,6 +1,6 @@
-// Points out lines that were read as prose, but were probably meant as something else. Without a
-// warning, a forgotten @ would leave a line unlettered, and a mark on the wrong line would spoil a
-// reveal.
+// Points out what the parser accepted, but may have read in a way that the writer didn't mean.
+// Without a warning, a forgotten @ would leave a line unlettered, a curse would lose its asterisks,
+// and a mark on the wrong line would spoil a reveal.
 import unicode
 import ./report { Remark }
 import ./script { Script }
@@ -11,8 +11,27 @@ const no_at = `this looks like a balloon, but has no @. If that's right, begin t
 const no_panel =
   `this looks like a heading, but only a PANEL line is one. If that's right, begin the line with \`
 
+const in_word = `this balloon has emphasis inside a word. For a plain asterisk, write \*`
+
 // `script` is what the parser made of `text`.
 pub fn find(text: Str, script: Script) -> List<Remark> {
+  (about_balloons(script) + about_prose(text, script)).sorted_by(remark => remark.line)
+}
+
+fn about_balloons(script: Script) -> List<Remark> {
+  var remarks = List<Remark>()
+  for panel in script.panels {
+    for balloon in panel.balloons {
+      if balloon.dialogue.has_emphasis_in_word {
+        remarks.push(Remark { line: balloon.line, message: in_word })
+      }
+    }
+  }
+
+  remarks
+}
+
+fn about_prose(text: Str, script: Script) -> List<Remark> {
   speakers = speakers_in(script)
   var remarks = List<Remark>()
   for index, typed in text.lines() {
