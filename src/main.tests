@@ -368,6 +368,33 @@ test "emphasis inside a word gets a warning at the balloon's @" with scenarios {
   })
 }
 
+test "a balloon's second paragraph stays description, and gets a warning" with scenarios {
+  with_tool(() => {
+    write_file("s.txt", "PANEL\n@A: One.\n\n  Two and three.\n")
+    expect run_command("s.txt {each("", "--out o")}") == CommandResult {
+      stdout: one_panel_plan(1),
+      stderr: "s.txt:4: warning: this line is description, so it won't be lettered. "
+        + "To continue the balloon, leave no blank line. If it's right, begin the line with \\\n",
+    }
+  })
+}
+
+test "emphasis of whole words, escapes and plain description get no warning" with scenarios {
+  with_tool(() => {
+    input = """
+      PANEL
+      @A: **Mara**'s here (*now*), m\\*therf\\*cker.
+
+        \\She leaves.
+      @B: Bye.
+
+      The door shuts.
+
+      """
+    expect run_command("-", input) == CommandResult { stdout: one_panel_plan(5) }
+  })
+}
+
 test "warnings, conflicts and hints are all told, however many there are" with scenarios {
   with_tool(() => {
     told = run_command("- --words 1", input: "PANEL reveal\nJON: Hi.\n@A: a b\n".repeat(200)).stderr
