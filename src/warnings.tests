@@ -72,3 +72,56 @@ test "an accent or an invisible character doesn't hide the rest of a word from t
   expect warnings_for("@A: **un**{attached}believable").size == 1
   expect warnings_for("@A: **un**{attached} believable") == []
 }
+
+type Role = gap | heading | cue | prose
+
+// The _ stands for the line's number. `warning` is one that it gets wherever it is.
+table Shape    | typed: Str          | role: Role | indent: Int | warning: Str? {
+  blank        | "   "               | :gap       | 3           | none
+  comment      | "    // _"          | :gap       | 4           | none
+  heading      | "PANEL"             | :heading   | 0           | none
+  cue          | "@A: _"             | :cue       | 0           | none
+  indented_cue | "  @A: f*c*k s*_*t" | :cue       | 2           | "inside a word"
+  flush        | "Rain _"            | :prose     | 0           | none
+  indented     | "  Rain _"          | :prose     | 2           | none
+  tabbed       | "\tRain _"          | :prose     | 8           | none
+  escaped      | `    \Rain _`       | :prose     | 4           | none
+  without_at   | "    JON: _"        | :prose     | 4           | "has no @"
+}
+
+// Looks back from a line, past the blank lines and comments, and then past a balloon's own lines.
+fn is_left_out(shapes: [Shape], is_description: [Bool], at: Size) -> Bool {
+  if not is_description[at] or shapes[at] is :escaped { return false }
+  for above in reverse 0..at {
+    if shapes[above].role is :cue { return shapes[at].indent > shapes[above].indent }
+    if shapes[above].role is :heading or is_description[above] { return false }
+  }
+
+  false
+}
+
+test "every short script gets just the warnings that its lines call for, in line order" {
+  first = each(Shape.cue, :indented_cue)
+  second = each(Shape.all)
+  for code in 0..10.pow(4) {
+    var shapes: List<Shape> = [:heading, first, second]
+    shapes.append(List.filled_by(4, at => Shape.all[code / 10.pow(at) % 10]))
+    text = List.filled_by(7, at => shapes[at].typed.replace("_", "{at + 1}")).join("\n")
+    read = parser.parse(text) catch _ { continue }
+    description = read.panels.flat_map(panel => panel.description).join("\n")
+    is_description = List.filled_by(7, at => description.contains("{at + 1}"))
+
+    var expected = List<(Int, Str)>()
+    for at, shape in shapes {
+      if shape.warning is some(words) {
+        expected.push((at + 1, words))
+      } else if is_left_out(shapes, is_description, at) {
+        expected.push((at + 1, "won't be lettered"))
+      }
+    }
+
+    found = find(text, read)
+    expect (text, found.map(remark => remark.line)) == (text, expected.map(((line, _)) => line))
+    for at, remark in found { expect remark.message.contains(expected[at].1) }
+  }
+}
