@@ -46,6 +46,9 @@
 - A balloon gets one warning, at the line of its `@`, if any of its emphasis starts inside a word, or
   ends directly before a letter or a digit. An accent or an invisible character in between doesn't
   count. That's where rule 8 stops: `**Mara**'s` gets none, and so nor does `*What the #$*%`.
+- A line of description gets a warning that it won't be lettered if it's indented further than the
+  `@` of the balloon before it, with only blank lines and comments between them. A `\` at the start of
+  its text silences that, and a line that gets another warning keeps only that one.
 - Warnings come in line order, on every run that prints its plan.
 - Each document is replaced whole, one after the other, so a run that's killed or exits with 3 may
   leave one new and one old.

@@ -50,7 +50,8 @@ Give `-` as the script to read standard input.
   `spread` for two, and `reveal` for a panel that mustn't be seen early.
 - **Balloons** begin with `@`. In parentheses goes a type (`speech`, `thought`, `whisper`, `shout`,
   `radio`, `song`, `caption` or `sfx`), and any notes for the letterer. `@CAPTION:` and `@SFX:` need
-  no speaker. Leave a blank line between a balloon and any description after it.
+  no speaker. Leave a blank line between a balloon and any description after it. If that
+  description is indented further than the `@`, you're warned that it won't be lettered.
 - **Emphasis** in a balloon is `*italic*`, `**bold**` or `***both***`. Write `\*` for an asterisk,
   since the two in `m*therf*cker` would be read as italic. Emphasis inside a word gets a warning,
   even where you mean it, as in `un**believ**able`.
@@ -58,6 +59,7 @@ Give `-` as the script to read standard input.
 - **Spoken words** are those in balloons and captions, but not in sound effects. A sentence without
   spaces is one word, so `--words` hardly limits Chinese, Japanese or Thai.
 - **A `\` at the start of a line** makes it ordinary text, even if it goes on with `Panel` or `@`.
+  It also silences a warning about that line.
 
 ## Conflicts
 

@@ -71,7 +71,7 @@ fn Parser.add_line(edit self, line: Int, text: Str) {
     return
   }
 
-  indent = indent_of(text)
+  indent = syntax.indent_of(text)
   match read {
     :comment => {}
     :blank => @close_balloon()
@@ -86,17 +86,6 @@ fn Parser.add_line(edit self, line: Int, text: Str) {
     }
     :prose(prose) => @add_prose(line, indent, prose)
   }
-}
-
-// In columns, with a tab stop at every eighth.
-fn indent_of(line: Str) -> Int {
-  (indent, _) = syntax.split_indent(line)
-  var columns = 0
-  for c in indent.chars {
-    columns += if c == '\t' { 8 - columns % 8 } else if c.is_space() { 1 } else { 0 }
-  }
-
-  columns
 }
 
 fn Parser.add_prose(edit self, line: Int, indent: Int, prose: Str) {

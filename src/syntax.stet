@@ -59,6 +59,17 @@ pub fn split_indent(line: Str) -> (Str, Str) {
   unicode.split_prefix_where(line, c => c.is_space() or unicode.is_default_ignorable(c))
 }
 
+// In columns, with a tab stop at every eighth.
+pub fn indent_of(line: Str) -> Int {
+  (indent, _) = split_indent(line)
+  var columns = 0
+  for c in indent.chars {
+    columns += if c == '\t' { 8 - columns % 8 } else if c.is_space() { 1 } else { 0 }
+  }
+
+  columns
+}
+
 fn is_control(c: Char) -> Bool { c != '\t' and (Int(c) < 0x20 or 0x7f <= Int(c) <= 0x9f) }
 
 // A writer's own panel number is ignored, since panels are numbered again on each page.

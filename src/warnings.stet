@@ -11,6 +11,9 @@ const no_at = `this looks like a balloon, but has no @. If that's right, begin t
 const no_panel =
   `this looks like a heading, but only a PANEL line is one. If that's right, begin the line with \`
 
+const second_paragraph = "this line is description, so it won't be lettered. "
+  + `To continue the balloon, leave no blank line. If it's right, begin the line with \`
+
 const in_word = `this balloon has emphasis inside a word. For a plain asterisk, write \*`
 
 // `script` is what the parser made of `text`.
@@ -34,19 +37,40 @@ fn about_balloons(script: Script) -> List<Remark> {
 fn about_prose(text: Str, script: Script) -> List<Remark> {
   speakers = speakers_in(script)
   var remarks = List<Remark>()
+
+  // The indent of the last @, until a heading or description comes after it.
+  var cue_indent: Int? = none, has_balloon_ended = false
   for index, typed in text.lines() {
     line = index + 1
-    if line < script.panels[0].line or syntax.split_indent(typed).1.starts_with(`\`) { continue }
+    if line < script.panels[0].line { continue }
     read = syntax.read_line(typed) catch _ { panic("the parser accepted every line") }
-    :prose(prose) = read else continue
-    if looks_like_heading(prose) {
-      remarks.push(Remark { line, message: no_panel })
-    } else if looks_like_balloon(prose, speakers) {
-      remarks.push(Remark { line, message: no_at })
+    match read {
+      :comment => {}
+      :blank => has_balloon_ended = true
+      :heading(_) => cue_indent = none
+      :cue(_) => {
+        cue_indent = syntax.indent_of(typed)
+        has_balloon_ended = false
+      }
+      :prose(prose) => {
+        ended_cue_indent: Int? = if has_balloon_ended { cue_indent.take() } else { none }
+        if warning_for(typed, prose, speakers, ended_cue_indent) is some(message) {
+          remarks.push(Remark { line, message })
+        }
+      }
     }
   }
 
   remarks
+}
+
+// `cue_indent` is that of the balloon above, if this is the first description after one.
+fn warning_for(typed: Str, prose: Str, speakers: Set<Text>, cue_indent: Int?) -> Text? {
+  if syntax.split_indent(typed).1.starts_with(`\`) { return none }
+  if looks_like_heading(prose) { return no_panel }
+  if looks_like_balloon(prose, speakers) { return no_at }
+  if cue_indent is some(indent) and syntax.indent_of(typed) > indent { return second_paragraph }
+  none
 }
 
 fn speakers_in(script: Script) -> Set<Text> {
