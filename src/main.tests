@@ -395,6 +395,23 @@ test "emphasis of whole words, escapes and plain description get no warning" wit
   })
 }
 
+test "silencing the warnings changes no page, document, conflict or exit code" with scenarios {
+  with_tool(() => {
+    // The _ is where a \ goes.
+    input = "PANEL {each("", "reveal")}\n@A: un**believ**able\n\n  _Two.\n_JON: Hi.\n_REVEAL\nPANEL"
+    (option, extension) = each(("", "txt"), ("--html", "html"))
+    warned = run_command("- -o warned {option}", input.replace("_", ""))
+    quiet = run_command("- -o quiet {option}", input.replace("_", `\`))
+
+    expect warned.stderr.count(": warning: ") == 4 and quiet.stderr.count(": warning: ") == 1
+    expect warned.stdout == quiet.stdout and warned.exit_code == quiet.exit_code
+    expect warned.stderr.lines()[4..] == quiet.stderr.lines()[1..]
+    for name in ["artist-script", "lettering-list"] {
+      expect saved("warned/{name}.{extension}") == saved("quiet/{name}.{extension}")
+    }
+  })
+}
+
 test "warnings, conflicts and hints are all told, however many there are" with scenarios {
   with_tool(() => {
     told = run_command("- --words 1", input: "PANEL reveal\nJON: Hi.\n@A: a b\n".repeat(200)).stderr

@@ -19,3 +19,9 @@ code=0
 "$PROGRAM" wordy.txt --out out --html > plan 2> errors || code=$?
 [ "$code" = 1 ]
 grep -qF '600000 spoken words' errors
+
+# 200,000 warnings of two kinds, which have to be put in line order.
+awk 'BEGIN { for (i = 0; i < 100000; i++) print "PANEL\n@A: f*c*k\n\n  Two." }' > warned.txt
+"$PROGRAM" warned.txt > plan 2> errors
+cut -d : -f 2 errors > found
+seq 2 2 400000 | cmp - found

@@ -48,3 +48,8 @@ if [ -w /dev/full ]; then
   [ "$code" = 3 ]
   expect_text stderr 'standard output'
 fi
+
+# A warning that can't be printed doesn't change the exit code.
+if [ -w /dev/full ]; then
+  printf 'PANEL\n@A: m*therf*cker\n' | "$PROGRAM" - > stdout 2> /dev/full
+fi
