@@ -68,6 +68,48 @@ test "by default a page holds 6 panels and 150 words" with scenarios {
   })
 }
 
+test "fewer pages come before evenly shared room" with scenarios {
+  with_tool(() => {
+    // Eight pages would be more even.
+    six = panel_with_words(1).repeat(6)
+    input = (six + panel_with_words(3).repeat(2)).repeat(3) + six
+    expect run_command("- --words 6", input) == CommandResult {
+      stdout: """
+        Page  Side   Line  Words  Panels
+           1  right     1      6  [ ] [ ] [ ] [ ] [ ] [ ]
+           2  left     13      6  [ ] [ ]
+           3  right    17      6  [ ] [ ] [ ] [ ] [ ] [ ]
+           4  left     29      6  [ ] [ ]
+           5  right    33      6  [ ] [ ] [ ] [ ] [ ] [ ]
+           6  left     45      6  [ ] [ ]
+           7  right    49      6  [ ] [ ] [ ] [ ] [ ] [ ]
+
+        7 pages, 30 panels, 0 conflicts
+
+        """,
+    }
+  })
+}
+
+test "spare room is shared by its squares, and a tie goes to fuller pages first" with scenarios {
+  with_tool(() => {
+    // Pages of 2, 2, 4 and 2 panels have the same sum of squares, and a smaller sum of cubes.
+    input = "PANEL\nPANEL big\n".repeat(2) + "PANEL\n".repeat(4) + "PANEL big\n".repeat(2)
+    expect run_command("-", input) == CommandResult {
+      stdout: """
+        Page  Side   Line  Words  Panels
+           1  right     1      0  [ ] [big] [ ]
+           2  left      4      0  [big] [ ] [ ]
+           3  right     7      0  [ ] [ ] [big]
+           4  left     10      0  [big]
+
+        4 pages, 10 panels, 0 conflicts
+
+        """,
+    }
+  })
+}
+
 test "the hints are for the story's own first page" with scenarios {
   with_tool(() => {
     expect run_command("- --first-page 2", input: "PANEL reveal").stderr == ""
