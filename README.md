@@ -88,6 +88,10 @@ Proved of the pages, for any panels and limits:
 - A panel is marked as a conflict exactly when it's a reveal or a spread that doesn't open a
   left-hand page, or has too many words by itself.
 - No other page breaks within the limits have fewer conflicts of reveals and spreads than are marked.
+- Of the page breaks with those same conflicts, none take fewer pages.
+- No other page breaks are better by the planner's preferences. After the fewest conflicts, those are
+  fewer split spreads, later conflicts, fewer pages, and then the least sum of the squares of each
+  page's spare room.
 
 Proved of the balloons:
 - A panel's spoken words are the words of all its balloons and captions, and nothing else, so never
@@ -121,8 +125,8 @@ Only tested, which is where the proofs stop:
   label and type, the description, the HTML tags and printing the remarks. Drawn scripts are run
   through the command, and their plan, conflicts and documents, in text and HTML, are compared with
   a model.
-- That the plan has the fewest and most evenly filled pages, which is compared with trying every
-  division of short stories.
+- That a tie between plans goes to the one with fuller pages first, which is compared with trying
+  every division of short stories.
 - The documents' file names, the options' defaults and ranges, where the hints point, and the
   warnings.
 - That each document is whole after a kill, a power loss, a failing disk or two runs at once.

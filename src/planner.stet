@@ -3,9 +3,8 @@
 // All that the earlier pages can do to the later ones is decide whether they start on the left or
 // on the right. So the planner works back from the last panel, and finds for each panel and each
 // side the best page that starts there.
-import ./layout {
-  Footprint, Limits, Page, Positive, fits, follows, is_division, misplaced, misplaced_on,
-}
+import ./layout { Footprint, Limits, Page, Positive, fits, follows, is_division, misplaced }
+import ./preferences { Rating, added, is_no_worse, length, misplacements, rating, rating_on }
 
 // What's wrong with a run of pages, with the most serious fault first.
 data Cost {
@@ -46,10 +45,26 @@ pub fn plan(panels: [Footprint], limits: Limits, first_page: Positive) -> List<P
     }
   }
 
+  claim every other: List<Page> {
+    if is_division(panels, other, limits, first_page) {
+      is_no_worse(rating(panels, result, limits), rating(panels, other, limits))
+    }
+  }
+
+  // The writer never gets a longer plan than the same conflicts need.
+  claim every other: List<Page> {
+    if is_division(panels, other, limits, first_page)
+        and misplacements(panels, other) == misplacements(panels, result) {
+      length(panels, result) <= length(panels, other)
+    }
+  }
+
   best = best_choices(panels, limits)
-  spec fewest = to_come(best, 0, first_page % 2 == 0)
+  spec least = to_come(best, 0, first_page % 2 == 0)
   prove every other: List<Page> {
-    if is_division(panels, other, limits, first_page) { fewest <= misplaced(panels, other) }
+    if is_division(panels, other, limits, first_page) {
+      is_no_worse(least, rating(panels, other, limits))
+    }
   } by {
     none_is_better(panels, limits, best, other, first_page)
   }
@@ -66,9 +81,10 @@ pub fn plan(panels: [Footprint], limits: Limits, first_page: Positive) -> List<P
 
     invariant every page in pages { fits(panels, page.first, page.end, limits) }
     invariant every i in 1..pages.size { follows(panels, pages[i - 1], pages[i]) }
-    invariant misplaced(panels, pages) + to_come(best, first, number % 2 == 0) == fewest
+    invariant added(rating(panels, pages, limits), to_come(best, first, number % 2 == 0)) == least
 
     end = best[first].on(layout.is_left_hand(number)).end
+    proof preferences.adds_up(panels, pages, Page { number, first, end }, limits)
     pages.push(Page { number, first, end })
     number += layout.pages_taken(panels[first].scale)
     first = end
@@ -126,9 +142,9 @@ fn best_page(
   best: [Choices],
 ) -> Choice {
   claim first < result.end <= last_end
-  claim result.cost.misplaced == by_way_of(panels, best, first, result.end, is_left)
+  claim rating_of(result.cost) == by_way_of(panels, limits, best, first, result.end, is_left)
   claim every end in first + 1..last_end + 1 {
-    result.cost.misplaced <= by_way_of(panels, best, first, end, is_left)
+    is_no_worse(rating_of(result.cost), by_way_of(panels, limits, best, first, end, is_left))
   }
 
   opener = panels[first]
@@ -136,13 +152,18 @@ fn best_page(
   var cost = opening_cost(opener, is_left, panels.size - first), chosen: Choice? = none
   var unused = cost.pages * limits.space
   for at in first..last_end {
-    invariant cost.misplaced == misplaced_on(panels, first, max(at, first + 1), is_left)
+    invariant rating_of(cost) == Rating {
+      ..rating_on(panels, first, max(at, first + 1), is_left, limits),
+      unevenness: cost.unevenness,
+    }
+
+    invariant unused == preferences.spare_room(panels, first, at, limits)
     invariant (chosen is none) == (at == first)
     invariant if chosen is some(choice) {
       first < choice.end <= at
-        and choice.cost.misplaced == by_way_of(panels, best, first, choice.end, is_left)
+        and rating_of(choice.cost) == by_way_of(panels, limits, best, first, choice.end, is_left)
         and every end in first + 1..at + 1 {
-          choice.cost.misplaced <= by_way_of(panels, best, first, end, is_left)
+          is_no_worse(rating_of(choice.cost), by_way_of(panels, limits, best, first, end, is_left))
         }
     }
 
@@ -154,6 +175,13 @@ fn best_page(
     unused -= layout.space_taken(panels[at].scale, limits.space)
     cost.unevenness = unused * unused
     total = cost.plus(best[at + 1].on(is_next_left).cost)
+    prove rating_of(cost) == rating_on(panels, first, at + 1, is_left, limits) by {
+      if at > first {
+        preferences.one_more_panel(panels, first, at, is_left, limits)
+      }
+    }
+
+    prove rating_of(total) == by_way_of(panels, limits, best, first, at + 1, is_left)
 
     // A tie goes to the fuller page, which leaves the roomier one for later in the scene.
     if chosen is some(rival) and rival.cost < total { continue }
@@ -174,23 +202,34 @@ fn opening_cost(opener: Footprint, is_left: Bool, panels_to_go: Int) -> Cost {
   }
 }
 
-// The rest is the proof that no other division misplaces fewer panels.
+// The rest is the proof that no other division is better.
 
-// How many misplacements the table expects from panel `at` to the end.
-spec fn to_come(best: [Choices], at: Int, is_left: Bool) -> Int {
-  if 0 <= at < best.size { best[at].on(is_left).cost.misplaced } else { 0 }
+spec fn rating_of(cost: Cost) -> Rating {
+  Rating {
+    misplaced: cost.misplaced,
+    split_spreads: cost.split_spreads,
+    earliness: cost.earliness,
+    pages: cost.pages,
+    unevenness: cost.unevenness,
+  }
+}
+
+// The rating that the table expects from panel `at` to the end.
+spec fn to_come(best: [Choices], at: Int, is_left: Bool) -> Rating {
+  rating_of(if 0 <= at < best.size { best[at].on(is_left).cost } else { Cost {} })
 }
 
 // The same from `first`, if its page stops at `end`.
 spec fn by_way_of(
   panels: [Footprint],
+  limits: Limits,
   best: [Choices],
   first: Int,
   end: Int,
   is_left: Bool,
-) -> Int {
+) -> Rating {
   is_spread = 0 <= first < panels.size and panels[first].scale is :spread
-  misplaced_on(panels, first, end, is_left) + to_come(best, end, is_left == is_spread)
+  added(rating_on(panels, first, end, is_left, limits), to_come(best, end, is_left == is_spread))
 }
 
 spec fn is_best(
@@ -203,18 +242,18 @@ spec fn is_best(
   if not (0 <= at < best.size) { return false }
   choice = best[at].on(is_left)
   fits(panels, at, choice.end, limits)
-    and choice.cost.misplaced == by_way_of(panels, best, at, choice.end, is_left)
+    and rating_of(choice.cost) == by_way_of(panels, limits, best, at, choice.end, is_left)
     and every end in at + 1..panels.size + 1 {
       if fits(panels, at, end, limits) {
-        choice.cost.misplaced <= by_way_of(panels, best, at, end, is_left)
+        is_no_worse(rating_of(choice.cost), by_way_of(panels, limits, best, at, end, is_left))
       }
     }
 }
 
 spec fn is_solved(panels: [Footprint], limits: Limits, best: [Choices], from: Int) -> Bool {
   best.size == panels.size + 1
-    and to_come(best, panels.size, true) == 0
-    and to_come(best, panels.size, false) == 0
+    and to_come(best, panels.size, true) == rating_of(Cost {})
+    and to_come(best, panels.size, false) == rating_of(Cost {})
     and every at in from..panels.size {
       is_best(panels, limits, best, at, true) and is_best(panels, limits, best, at, false)
     }
@@ -229,7 +268,7 @@ proof fn none_is_better(
 ) {
   require is_solved(panels, limits, best, 0)
   claim if is_division(panels, pages, limits, first_page) {
-    to_come(best, 0, first_page % 2 == 0) <= misplaced(panels, pages)
+    is_no_worse(to_come(best, 0, first_page % 2 == 0), rating(panels, pages, limits))
   }
 
   if pages.size > 0 and is_division(panels, pages, limits, first_page) {
@@ -248,8 +287,22 @@ proof fn no_ending_is_better(
   require is_solved(panels, limits, best, 0), is_division(panels, pages, limits, first_page)
   require 0 <= from < pages.size
   decreases pages.size - from
-  claim to_come(best, pages[from].first, pages[from].number % 2 == 0)
-    <= misplaced(panels, pages[from..])
+  claim is_no_worse(
+    to_come(best, pages[from].first, pages[from].number % 2 == 0),
+    rating(panels, pages[from..], limits),
+  )
+
+  preferences.adds_up(panels, pages[from + 1..], pages[from], limits)
+  prove pages[from..] == [pages[from]] + pages[from + 1..]
+  spec page = pages[from]
+  prove is_best(panels, limits, best, page.first, page.number % 2 == 0)
+  prove is_no_worse(
+    to_come(best, page.first, page.number % 2 == 0),
+    by_way_of(panels, limits, best, page.first, page.end, page.number % 2 == 0),
+  )
+  prove if from + 1 == pages.size {
+    rating(panels, pages[from + 1..], limits) == rating_of(Cost {})
+  }
 
   if from + 1 < pages.size {
     no_ending_is_better(panels, limits, best, pages, first_page, from + 1)

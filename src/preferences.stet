@@ -1,0 +1,138 @@
+// What makes one division of a story better than another. The planner is proved to find the best,
+// so don't share this with its Cost.
+import ./layout { Footprint, Limits, Page }
+
+pub spec data Rating {
+  misplaced: Int,
+  split_spreads: Int,
+  earliness: Int,
+  pages: Int,
+  unevenness: Int,
+}
+
+// Each preference decides only between divisions that tie on all those above it.
+pub spec fn is_no_worse(a: Rating, b: Rating) -> Bool {
+  if a.misplaced != b.misplaced { return a.misplaced < b.misplaced }
+  if a.split_spreads != b.split_spreads { return a.split_spreads < b.split_spreads }
+  if a.earliness != b.earliness { return a.earliness < b.earliness }
+  if a.pages != b.pages { return a.pages < b.pages }
+  a.unevenness <= b.unevenness
+}
+
+pub spec fn rating(panels: [Footprint], pages: [Page], limits: Limits) -> Rating {
+  unevenness = pages.sum(page => squared(spare_room(panels, page.first, page.end, limits)))
+  rated(panels, misplacements(panels, pages), length(panels, pages), unevenness)
+}
+
+// The same for one page, which holds the panels in first..end.
+pub spec fn rating_on(
+  panels: [Footprint],
+  first: Int,
+  end: Int,
+  is_left: Bool,
+  limits: Limits,
+) -> Rating {
+  unevenness = squared(spare_room(panels, first, end, limits))
+  rated(panels, misplacements_on(panels, first, end, is_left), width(panels, first), unevenness)
+}
+
+spec fn rated(panels: [Footprint], found: [Misplacement], pages: Int, unevenness: Int) -> Rating {
+  Rating {
+    misplaced: found.size,
+    split_spreads: found.count(it => it.is_split_spread),
+    earliness: found.sum(it => panels.size - it.at),
+    pages,
+    unevenness,
+  }
+}
+
+// An early reveal or a split spread, at its panel's position in the story.
+pub spec data Misplacement { at: Int, is_split_spread: Bool }
+
+pub spec fn misplacements(panels: [Footprint], pages: [Page]) -> [Misplacement] {
+  decreases pages.size
+  claim result.size == layout.misplaced(panels, pages)
+
+  page = pages.first() else return []
+  misplacements_on(panels, page.first, page.end, page.number % 2 == 0)
+    + misplacements(panels, pages[1..])
+}
+
+spec fn misplacements_on(
+  panels: [Footprint],
+  first: Int,
+  end: Int,
+  is_left: Bool,
+) -> [Misplacement] {
+  decreases end
+  claim result.size == layout.misplaced_on(panels, first, end, is_left)
+
+  at = end - 1
+  if not (0 <= first <= at < panels.size) or (at == first and is_left) { return [] }
+  is_split = at == first and panels[at].scale is :spread
+  misplacements_on(panels, first, at, is_left)
+    + (if panels[at].is_reveal { [Misplacement { at, is_split_spread: false }] } else { [] })
+    + (if is_split { [Misplacement { at, is_split_spread: true }] } else { [] })
+}
+
+// How many page numbers the pages take.
+pub spec fn length(panels: [Footprint], pages: [Page]) -> Int {
+  pages.sum(page => width(panels, page.first))
+}
+
+spec fn width(panels: [Footprint], first: Int) -> Int {
+  if 0 <= first < panels.size and panels[first].scale is :spread { 2 } else { 1 }
+}
+
+pub spec fn spare_room(panels: [Footprint], first: Int, end: Int, limits: Limits) -> Int {
+  if not (0 <= first <= end <= panels.size) { return 0 }
+  width(panels, first) * limits.space
+    - panels[first..end].sum(panel => layout.space_taken(panel.scale, limits.space))
+}
+
+spec fn squared(n: Int) -> Int { n * n }
+
+pub spec fn added(a: Rating, b: Rating) -> Rating {
+  Rating {
+    misplaced: a.misplaced + b.misplaced,
+    split_spreads: a.split_spreads + b.split_spreads,
+    earliness: a.earliness + b.earliness,
+    pages: a.pages + b.pages,
+    unevenness: a.unevenness + b.unevenness,
+  }
+}
+
+// What a panel does to the rating of a page that it doesn't open.
+pub proof fn one_more_panel(
+  panels: [Footprint],
+  first: Int,
+  at: Int,
+  is_left: Bool,
+  limits: Limits,
+) {
+  require 0 <= first < at < panels.size
+
+  spec before = rating_on(panels, first, at, is_left, limits)
+  spec after = rating_on(panels, first, at + 1, is_left, limits)
+  claim after.split_spreads == before.split_spreads
+  claim after.earliness
+    == before.earliness + if panels[at].is_reveal { panels.size - at } else { 0 }
+}
+
+// A page adds its own rating to that of the pages before or after it.
+pub proof fn adds_up(panels: [Footprint], pages: [Page], page: Page, limits: Limits) {
+  spec own = rating_on(panels, page.first, page.end, page.number % 2 == 0, limits)
+  claim rating(panels, pages + [page], limits) == added(rating(panels, pages, limits), own)
+  claim rating(panels, [page] + pages, limits) == added(own, rating(panels, pages, limits))
+
+  misplacements_follow(panels, pages, page)
+}
+
+proof fn misplacements_follow(panels: [Footprint], pages: [Page], page: Page) {
+  decreases pages.size
+  claim misplacements(panels, pages + [page])
+    == misplacements(panels, pages)
+      + misplacements_on(panels, page.first, page.end, page.number % 2 == 0)
+
+  if pages.size > 0 { misplacements_follow(panels, pages[1..], page) }
+}
