@@ -100,6 +100,8 @@ Proved of the balloons:
 - If a balloon's asterisks are accepted, its text keeps every character but the marks, in the bold or
   italic that they call for. Every asterisk without a `\` counts as a mark. Text without asterisks is
   never refused for its emphasis.
+- If asterisks directly between two visible letters or digits are taken for emphasis, that balloon
+  gets a warning.
 - Both documents are made from a list that has every page and panel in order. Under each panel are a
   mark for each of its conflicts and the text of its balloons, numbered from 1 on each page.
 
@@ -108,8 +110,9 @@ Proved of the command:
   hints are worked out from the same script and options.
 - It saves nothing but the documents of those pages, and nothing at all for a script that it refuses.
 - If it exits with 0 or 1, other than for `--help`, it has printed the plan of those pages, made a
-  remark at the line of each conflict, and saved both documents if there's an `--out`. The code is 0
-  exactly when no panel is marked.
+  remark at the line of each conflict, given those balloons' warnings, and saved both documents if
+  there's an `--out`. The code is 0 exactly when no panel is marked, so a warning doesn't change it.
+- The warnings are listed in line order.
 - Once the options are accepted, it exits with 2 only if the script can't be read or is refused, or
   a script would be replaced, and with 3 only if a file or the output fails.
 
@@ -127,6 +130,8 @@ Only tested, which is where the proofs stop:
   a model.
 - That a tie between plans goes to the one with fuller pages first, which is compared with trying
   every division of short stories.
-- The documents' file names, the options' defaults and ranges, where the hints point, and the
-  warnings.
+- The documents' file names, the options' defaults and ranges, and where the hints point.
+- The rest of the warnings: the one for a second paragraph, those for a missing `@` or a misplaced
+  heading, emphasis next to a symbol or an accent, the line that each names, and that none is given
+  without cause.
 - That each document is whole after a kill, a power loss, a failing disk or two runs at once.

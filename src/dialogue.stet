@@ -25,6 +25,11 @@ pub fn parse(text: Str) -> Dialogue {
   claim if succeeds { result.as_typed == text }
   claim if not text.chars.remaining().has('*') { succeeds }
 
+  // No asterisks go missing from between two letters or digits without a warning.
+  claim if succeeds and not result.has_emphasis_in_word {
+    every start in 0..text.chars.remaining().size { not splits_word(text.chars.remaining(), start) }
+  }
+
   chars = text.char_list()
   var spans = List<Span>(), span = Span { text: "" }, at = 0
   var bold_began_mid_word = false, italic_began_mid_word = false, has_word_ended = false
@@ -38,6 +43,8 @@ pub fn parse(text: Str) -> Dialogue {
     invariant if not chars.has('*') {
       not (is_stressed(span) or bold_began_mid_word or italic_began_mid_word)
     }
+
+    invariant has_emphasis_in_word or every start in 0..at { not splits_word(chars, start) }
 
     if chars[at] == '*' {
       end = end_of_asterisks(chars, at)
@@ -56,6 +63,10 @@ pub fn parse(text: Str) -> Dialogue {
         has_emphasis_in_word = true
       }
 
+      prove opens(span, next) or opens(next, span)
+      prove not (unicode.is_letter('*') or unicode.is_digit('*'))
+      prove if splits_word(chars, at) { is_visible_alphanumeric_at(chars, end) }
+      prove every start in at + 1..end { not splits_word(chars, start) }
       if not span.text.is_empty() { spans.push(span) }
       span = next
       at = end
@@ -113,6 +124,21 @@ spec fn letters_of(span: Span) -> [Letter] {
     .map(char => Letter { char, is_bold: span.is_bold, is_italic: span.is_italic })
 }
 
+// Whether asterisks begin at `start`, and have a letter or a digit on each side.
+spec fn splits_word(typed: [Char], start: Int) -> Bool {
+  is_visible_alphanumeric_at(typed, start - 1) and any end in start + 1..typed.size {
+    is_visible_alphanumeric_at(typed, end) and every at in start..end { typed.get(at) is some('*') }
+  }
+}
+
+// A letter is never a mark, but the prover can't see that. Some invisible fillers are letters.
+spec fn is_visible_alphanumeric_at(chars: [Char], at: Int) -> Bool {
+  is_alphanumeric_at(chars, at)
+    and chars.get(at) is some(c)
+    and unicode.category(c) is not :nonspacing_mark | :spacing_mark | :enclosing_mark
+    and not unicode.is_default_ignorable(c)
+}
+
 fn end_of_asterisks(chars: [Char], start: Size) -> Size {
   require start <= chars.size
   claim start <= result <= chars.size and chars.get(result) is not some('*')
@@ -159,11 +185,15 @@ fn is_quoted(chars: [Char], start: Size, end: Size) -> Bool {
 fn is_word_at(chars: [Char], at: Int) -> Bool { chars.get(at) is some(c) and is_word_char(c) }
 
 fn is_inside_word(chars: [Char], at: Int) -> Bool {
+  claim if is_visible_alphanumeric_at(chars, at - 1) { result }
+
   before = chars[..at].last_where(c => not is_attached(c)) else return false
   can_spell_curse(before) or before is '!' | '?'
 }
 
 fn does_word_go_on(chars: [Char], at: Int) -> Bool {
+  claim if is_visible_alphanumeric_at(chars, at) { result }
+
   chars[at..].first_where(c => not is_attached(c)) is some(after) and is_word_char(after)
 }
 

@@ -102,6 +102,8 @@ fn run(options: Options) -> Outcome {
     any book.paginate returned planned { (result is :planned) == planned.is_clear() }
   }
 
+  claim if result is :planned | :conflicts { has_told_warnings() }
+
   // It gives up only for a reason, and a script that's refused leaves the old documents alone.
   claim if result is :bad_input {
     io.save never called
@@ -198,6 +200,13 @@ spec fn has_saved_both(options: Options, planned: Book) -> Bool {
 spec fn has_told_conflicts(planned: Book) -> Bool {
   conflicts = report.conflicts(planned)
   any tell(_, label, remarks) returned _ { label == "conflict" and remarks == conflicts }
+}
+
+spec fn has_told_warnings() -> Bool {
+  any warnings.find(_, script) returned found {
+    is_script_read(script)
+      and any tell(_, label, remarks) returned _ { label == "warning" and remarks == found }
+  }
 }
 
 fn document_path(options: Options, folder: Path, audience: Audience) -> Path {

@@ -18,10 +18,25 @@ const in_word = `this balloon has emphasis inside a word. For a plain asterisk, 
 
 // `script` is what the parser made of `text`.
 pub fn find(text: Str, script: Script) -> List<Remark> {
+  claim warns_of_each_balloon(result, script)
+  claim every i in 1..result.size { result[i - 1].line <= result[i].line }
+
   (about_balloons(script) + about_prose(text, script)).sorted_by(remark => remark.line)
 }
 
+spec fn warns_of_each_balloon(remarks: [Remark], script: Script) -> Bool {
+  every panel in script.panels {
+    every balloon in panel.balloons {
+      if balloon.dialogue.has_emphasis_in_word {
+        remarks.has(Remark { line: balloon.line, message: in_word })
+      }
+    }
+  }
+}
+
 fn about_balloons(script: Script) -> List<Remark> {
+  claim warns_of_each_balloon(result, script)
+
   var remarks = List<Remark>()
   for panel in script.panels {
     for balloon in panel.balloons {
