@@ -44,6 +44,8 @@ pub fn paginate(script: Script, limits: Limits, first_page: Positive) -> Book {
   for at, page in planned {
     invariant pages.flat_map(done => panels_on(done))
       == script.panels[..if at == 0 { 0 } else { planned[at - 1].end }]
+
+    // Each finished page has its conflicts marked, and is within the limits.
     invariant every done in pages {
       is_honest(done, limits) and keeps_limits(panels_on(done), limits)
     }

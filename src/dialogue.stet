@@ -63,10 +63,12 @@ pub fn parse(text: Str) -> Dialogue {
         has_emphasis_in_word = true
       }
 
+      // Every run starts or ends some emphasis, so one between two letters was noticed above.
       prove opens(span, next) or opens(next, span)
       prove not (unicode.is_letter('*') or unicode.is_digit('*'))
       prove if splits_word(chars, at) { is_visible_alphanumeric_at(chars, end) }
       prove every start in at + 1..end { not splits_word(chars, start) }
+
       if not span.text.is_empty() { spans.push(span) }
       span = next
       at = end

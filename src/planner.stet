@@ -181,8 +181,6 @@ fn best_page(
       }
     }
 
-    prove rating_of(total) == by_way_of(panels, limits, best, first, at + 1, is_left)
-
     // A tie goes to the fuller page, which leaves the roomier one for later in the scene.
     if chosen is some(rival) and rival.cost < total { continue }
     chosen = Choice { end: at + 1, cost: total }
@@ -300,9 +298,6 @@ proof fn no_ending_is_better(
     to_come(best, page.first, page.number % 2 == 0),
     by_way_of(panels, limits, best, page.first, page.end, page.number % 2 == 0),
   )
-  prove if from + 1 == pages.size {
-    rating(panels, pages[from + 1..], limits) == rating_of(Cost {})
-  }
 
   if from + 1 < pages.size {
     no_ending_is_better(panels, limits, best, pages, first_page, from + 1)
