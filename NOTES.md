@@ -6,26 +6,45 @@
 4. No page has more panels or spoken words than my limits allow. If one panel has too many words by
    itself, I'm told.
 5. Description never counts toward the dialogue limit.
-6. I'm not told of more conflicts than the best page breaks would have.
-7. Of the plans with the same conflicts, I never get a longer one than I need.
+6. I'm not told of more conflicts than the best page breaks would have. With `--pages`, those are the
+   best at the plan's length.
+7. Of the plans with the same conflicts, I never get a longer one than I need, unless `--pages` asks
+   for it.
 8. If an asterisk inside a word is taken for emphasis, I'm told.
 9. A warning never changes my pages, my documents or the exit code.
+10. I get exactly the pages that I ask for whenever any page breaks allow it. Otherwise I'm told, with
+    the nearest count that's possible.
+11. Every scene opens a page.
 
 ## Other rules
 - The fewest conflicts come first, even if that splits a spread. Among plans with equally few, the
   planner prefers, in order: fewer split spreads, later conflicts, fewer pages, spare room shared
   evenly, and fuller pages first. Evenly shared means the least sum of the squares of each page's
   spare room.
+- `--pages` comes before all of those preferences, which then choose among the plans of its length,
+  or of the nearest length that any plan has. A scene opens a page even if that causes a conflict or
+  misses the count.
+- A missed count is one conflict, after its panel's others. If the story is too long, it's at the
+  first panel that lies wholly or partly beyond the count, and if it's too short, at the last panel.
+- If the plan without `--pages` has fewer conflicts of reveals and spreads, the first hint says so, at
+  the first panel's line. The hints to add a panel take no account of `--pages`.
+- Those messages write the story's length as the plan's last line does: "1 page", "1,200 pages".
+- Where a hint points at a scene's first panel, the new panel may go above or below the scene's line.
 - The planner never adds a blank page.
 - A script with a conflict still gets its documents, with each conflict marked at its panel.
 - Captions count as spoken words, and sound effects don't.
 - A big panel takes half of `--space`, rounded down, but at least 2 and at most the page.
 - A spread is one panel. A spread that can't face still takes two page numbers.
 - A story that starts on an even page counts as following a page turn. It may end on either side.
-- `--space` goes up to 1,000, and `--words` and `--first-page` to a billion.
+- `--space` and `--pages` go up to 1,000, and `--words` and `--first-page` to a billion.
 - Spaces, dashes (`--`, `–`, `—`) and ellipses separate words, and a word needs a letter or a digit.
   So "well-oiled" is one word, and so is a whole sentence in a language that has no spaces.
 - Panels and balloons are numbered from 1 on each page or spread. A number after `PANEL` is ignored.
+- A line's first word is the letters that it begins with. So `SCENE2` and `SCENE:` begin a scene, and
+  `SCENES` and `(SCENE 2)` don't.
+- Description, a balloon or `TITLE:` between a scene's line and its first panel is an error at its own
+  line. A scene with no panel is an error at the scene's line. So is a scene's line that's indented
+  under a balloon, which then begins no scene.
 - Anything in a balloon's parentheses that isn't a type is passed on as a note.
 - A line continues a balloon if it's indented further than the `@`, with no blank line between, and
   doesn't begin with `@` or `//`. A tab reaches the next eighth column. Invisible characters in an
@@ -42,7 +61,8 @@
   word if it follows a letter, a digit or one of `!?@#$%^&£€`, so write `**$5 million**`, and not
   `$**5 million**`. Such emphasis may take in a dash or an ellipsis that ends its word.
 - Text that looks like a balloon without its `@` (`NAME:` in capitals, or a known speaker), or like a
-  heading (`REVEAL`, `PAGE 3`), gets a warning.
+  heading (`REVEAL`, `PAGE 3`), gets a warning. A line whose first word is `Scene` or `scene` looks
+  like a heading if it has no other letter before its first colon, or before its end if it has none.
 - A balloon gets one warning, at the line of its `@`, if any of its emphasis starts inside a word, or
   ends directly before a letter or a digit. An accent or an invisible character in between doesn't
   count. That's where rule 8 stops: `**Mara**'s` gets none, and so nor does `*What the #$*%`.
