@@ -210,6 +210,18 @@ test "each kind of mistake is explained at its line" with scenarios {
   })
 }
 
+test "a scene's mistakes are explained at their lines" with scenarios {
+  with_tool(() => {
+    write_file("s.txt", "PANEL\nSCENE 2: The roof\nIt is raining.\nPANEL\n")
+    expect run_command("s.txt") == refused(
+      "s.txt:3: error: only blank lines and // comments can come between a SCENE line and its first PANEL\n"
+    )
+    expect run_command("-", input: "PANEL\nSCENE of the crime") == refused(
+      "-:2: error: this scene has no panel. If the line is ordinary text, begin it with \\\n"
+    )
+  })
+}
+
 test "an option that's out of range exits with 2" with scenarios {
   with_tool(() => {
     for option in [
@@ -290,7 +302,7 @@ test "no document replaces a script, even one that's only part of the input" wit
 
 test "earlier documents are replaced, whatever their title looks like" with scenarios {
   with_tool(() => {
-    title = each("PANEL", "Panel 1", "TITLE: x", "// x", "@A", `\`)
+    title = each("PANEL", "Panel 1", "SCENE", "TITLE: x", "// x", "@A", `\`)
     command = "- -o out {each("", "--html")}"
     for _ in 0..2 {
       expect run_command(command, input: "TITLE: {title}\nPANEL\n\\PANEL").exit_code == 0

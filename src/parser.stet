@@ -16,6 +16,8 @@ pub type Problem =
   | outside_panel
   | unclear_continuation
   | heading_in_balloon
+  | before_scene_panel
+  | empty_scene
   | no_panels
 
 pub fn Problem.message(self) -> Text {
@@ -29,6 +31,9 @@ pub fn Problem.message(self) -> Text {
       "indent this line to continue the balloon, or put a blank line above it if it's description"
     :heading_in_balloon =>
       `put a blank line above this heading, or a \ before it if it continues the balloon`
+    :before_scene_panel =>
+      "only blank lines and // comments can come between a SCENE line and its first PANEL"
+    :empty_scene => `this scene has no panel. If the line is ordinary text, begin it with \`
     :no_panels => "the script has no panels. Begin each with a line that says PANEL"
   }
 }
@@ -36,9 +41,13 @@ pub fn Problem.message(self) -> Text {
 // A balloon whose text may go on in the next line.
 data OpenBalloon { line: Int, indent: Int, cue: Cue }
 
+// A scene whose first panel is still to come.
+data OpenScene { line: Int, text: Text }
+
 type Parser {
   script: Script = Script { title: none, panels: [] },
   open: OpenBalloon? = none,
+  scene: OpenScene? = none,
   mistakes: List<Mistake> = [],
 }
 
@@ -52,6 +61,7 @@ pub fn parse(input: [u8]) -> Script {
   var parser = Parser {}
   for index, line in text.lines() { parser.add_line(index + 1, line) }
   parser.close_balloon()
+  parser.refuse_empty_scene()
 
   if parser.script.panels.is_empty() and parser.mistakes.is_empty() { parser.refuse(1, :no_panels) }
   if not parser.mistakes.is_empty() {
@@ -66,19 +76,30 @@ fn Parser.add_line(edit self, line: Int, text: Str) {
     @close_balloon()
     @refuse(line, :bad_line(problem))
 
-    // The lines under a mistyped first heading aren't mistakes too.
+    // The lines under a mistyped first heading aren't mistakes too, and nor is its scene.
     if @script.panels.is_empty() { @script.panels.push(Panel { line }) }
+    if problem is not :bad_cue | :two_kinds { @scene = none }
     return
   }
 
   indent = syntax.indent_of(text)
+  is_under_balloon = @open is some(open) and indent > open.indent
   match read {
     :comment => {}
     :blank => @close_balloon()
-    :heading(heading) => {
-      if @open is some(open) and indent > open.indent { @refuse(line, :heading_in_balloon) }
+    :scene(scene) => {
       @close_balloon()
-      @script.panels.push(Panel { line, scale: heading.scale, is_reveal: heading.is_reveal })
+
+      // It may be the balloon's own words, and then the lines after it are in order.
+      if is_under_balloon { return @refuse(line, :heading_in_balloon) }
+      @refuse_empty_scene()
+      @scene = OpenScene { line, text: scene }
+    }
+    :heading(heading) => {
+      if is_under_balloon { @refuse(line, :heading_in_balloon) }
+      @close_balloon()
+      scene = @scene.take()?.text
+      @script.panels.push(Panel { line, scene, scale: heading.scale, is_reveal: heading.is_reveal })
     }
     :cue(cue) => {
       @close_balloon()
@@ -98,6 +119,8 @@ fn Parser.add_prose(edit self, line: Int, indent: Int, prose: Str) {
 
     if not open.cue.text.is_empty() { open.cue.text.push(' ') }
     open.cue.text.add(prose)
+  } else if @scene is not none {
+    @refuse(line, :before_scene_panel)
   } else if edit @script.panels.last() is some(panel) {
     panel.description.push(prose)
   } else if @script.title is none and title_in(prose) is some(title) {
@@ -120,6 +143,7 @@ fn Parser.close_balloon(edit self) {
   OpenBalloon { line, cue, .. } = @open.take() else return
   if cue.text.is_empty() { return @refuse(line, :empty_balloon) }
   words = dialogue.parse(cue.text) catch error { return @refuse(line, :bad_emphasis(error)) }
+  if @scene is not none { return @refuse(line, :before_scene_panel) }
   edit panel = @script.panels.last() else return @refuse(line, :outside_panel)
   panel.balloons.push(Balloon {
     line,
@@ -128,6 +152,10 @@ fn Parser.close_balloon(edit self) {
     notes: cue.notes,
     dialogue: words,
   })
+}
+
+fn Parser.refuse_empty_scene(edit self) {
+  if @scene.take() is some(scene) { @refuse(scene.line, :empty_scene) }
 }
 
 fn Parser.refuse(edit self, line: Int, take problem: Problem) {

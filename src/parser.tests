@@ -108,6 +108,37 @@ test "a title's label may be in any case, and needs a title" {
   expect mistakes_in("TITLE:\nPANEL") == [(1, :outside_panel)]
 }
 
+test "a scene's line goes to the next panel, past blank lines and comments" {
+  read = parse("TITLE: T\nPANEL\n@A: Go.\nSCENE 2: *The* roof\n\n// night\nPANEL big\nPANEL")
+  expect read.panels.map(panel => panel.scene) == [none, "SCENE 2: *The* roof", none]
+  expect read.panels.map(panel => panel.spoken_words()) == [1, 0, 0]
+  expect parse("TITLE: T\nSCENE\nPANEL").panels == [Panel { line: 3, scene: "SCENE" }]
+}
+
+test "text between a scene's line and its first panel is a mistake at its own line" {
+  start = each("TITLE: T", "// first", "PANEL")
+  text = each("Rain.", "TITLE: T", `\SCENE`, "@A: Hi,\n  you.")
+  expect mistakes_in("{start}\nSCENE 2\n{text}\nPANEL") == [(3, :before_scene_panel)]
+}
+
+test "a scene with no panel is a mistake at its line" {
+  expect mistakes_in(each("SCENE", "SCENE 1\n\nSCENE 2\nPANEL")) == [(1, :empty_scene)]
+  expect mistakes_in("PANEL\nSCENE\n// later") == [(2, :empty_scene)]
+  expect mistakes_in("PANEL\nSCENE\n@A: Hi.") == [(2, :empty_scene), (3, :before_scene_panel)]
+  expect mistakes_in("PANEL\nSCENE\n@A Hi.") == [(2, :empty_scene), (3, :bad_line(:bad_cue))]
+}
+
+test "a scene whose first heading is mistyped has just that mistake" {
+  expect mistakes_in("PANEL\nSCENE\nPANEL huge\nRain.") == [(3, :bad_line(:unknown_mark("huge")))]
+}
+
+test "a scene's line that's indented under a balloon is refused, unless it's escaped" {
+  expect mistakes_in("PANEL\n@A: The\n  SCENE!\n{each("", "PANEL", "@B: What?")}")
+    == [(3, :heading_in_balloon)]
+  expect parse("PANEL\n@A: The\n  \\SCENE!").panels[0].balloons[0].dialogue.as_typed == "The SCENE!"
+  expect parse("PANEL\n@A: Go.\n\n  SCENE\nPANEL").panels[1].scene == "SCENE"
+}
+
 type Entry = description | balloon(Kind) | wrapped_balloon(Kind)
 data Draft { scale: Scale, is_reveal: Bool, entries: List<Entry> }
 

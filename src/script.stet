@@ -4,7 +4,8 @@ import ./dialogue { Dialogue }
 pub data Script { title: Text?, panels: List<Panel> }
 
 pub data Panel {
-  line: Int,  // where its heading is in the script's file
+  line: Int,            // where its heading is in the script's file
+  scene: Text? = none,  // the SCENE line above it, if it's that scene's first panel
   scale: Scale = :normal,
   is_reveal: Bool = false,
   description: List<Text> = [],

@@ -2,7 +2,7 @@
 import unicode
 import ./script { Kind, Scale }
 
-pub type Line = blank | comment | heading(Heading) | cue(Cue) | prose(Text)
+pub type Line = blank | comment | scene(Text) | heading(Heading) | cue(Cue) | prose(Text)
 
 pub data Heading { scale: Scale = :normal, is_reveal: Bool = false }
 
@@ -48,9 +48,14 @@ pub fn read_line(line: Str) -> Line {
 
   // Any line that begins with the word is a heading, so that a mistyped mark is refused, and
   // doesn't quietly join two panels. In lower case it's likelier to be the end of a sentence.
-  (first_word, rest) = unicode.split_prefix_where(text, c => unicode.is_letter(c))
+  (first_word, rest) = split_first_word(text)
   if first_word is "PANEL" | "Panel" { return :heading(read_marks(rest)) }
+  if first_word == "SCENE" { return :scene(text) }
   :prose(text)
+}
+
+pub fn split_first_word(text: Str) -> (Str, Str) {
+  unicode.split_prefix_where(text, c => unicode.is_letter(c))
 }
 
 // Returns a line's indent, and the rest of it. What can't be seen, such as a byte order mark, is

@@ -17,6 +17,11 @@ test "a heading that can't be understood is refused" {
   expect read_line("PANEL big spread") fails :two_sizes
 }
 
+test "a line whose first word is SCENE is kept whole, but for the space around it" {
+  text = each("SCENE", "SCENE 2: The roof", "SCENE2", "SCENE: big *reveal  //\t@A: x")
+  expect read_line("\u{feff}\t{text} ") == :scene(text)
+}
+
 fn cue(speaker: Text?, kind: Kind, notes: List<Text>, text: Str) -> Line {
   :cue(Cue { speaker, kind, notes, text })
 }
@@ -48,11 +53,16 @@ test "anything else is prose, even if it looks like dialogue" {
     "Panels of oak line the room.",
     "* a list item",
     "panel.",
+    "Scene 2: The roof",
+    "scene",
+    "SCENES of war.",
+    "(SCENE 2)",
     `\*sigh\*`,
     `\\server`,
   )
   expect read_line("  {text} ") == :prose(text)
   expect read_line(`\Panel borders are jagged.`) == :prose("Panel borders are jagged.")
+  expect read_line(`\SCENE of the crime`) == :prose("SCENE of the crime")
   expect read_line(`\@home is on the screen.`) == :prose("@home is on the screen.")
 }
 

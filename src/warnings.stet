@@ -62,7 +62,7 @@ fn about_prose(text: Str, script: Script) -> List<Remark> {
     match read {
       :comment => {}
       :blank => has_balloon_ended = true
-      :heading(_) => cue_indent = none
+      :scene(_) | :heading(_) => cue_indent = none
       :cue(_) => {
         cue_indent = syntax.indent_of(typed)
         has_balloon_ended = false
