@@ -25,5 +25,5 @@ pub fn gaps(panels: [Footprint], limits: Limits, first_page: Positive) -> List<S
 
 fn can_share(a: Footprint, b: Footprint, limits: Limits) -> Bool {
   space = layout.space_taken(a.scale, limits.space) + layout.space_taken(b.scale, limits.space)
-  space <= limits.space and a.words + b.words <= limits.words
+  space <= limits.space and a.words + b.words <= limits.words and not b.opens_scene
 }

@@ -14,14 +14,21 @@ fn is_clear(panels: [Footprint], limits: Limits, first_page: Positive) -> Bool {
 
 type SmallSpace = Int where 1 <= it <= 7
 type FewWords = Size where it <= 11
-data Sketch { scale: script.Scale, is_reveal: Bool, words: FewWords }
+data Sketch { scale: script.Scale, is_reveal: Bool, words: FewWords, opens_scene: Bool }
 
 test "following the advice clears every conflict, and none of it can be skipped" (
   story: List<Sketch>,
   space: SmallSpace,
   first_page: Positive,
+  goes_below_scene: Bool,
 ) {
-  panels = story.map(it => Footprint { scale: it.scale, is_reveal: it.is_reveal, words: it.words })
+  panels = story.map(it => Footprint {
+    scale: it.scale,
+    is_reveal: it.is_reveal,
+    words: it.words,
+    opens_scene: it.opens_scene,
+  })
+
   limits = Limits { space, words: 10 }
   advised = gaps(panels, limits, first_page)
 
@@ -30,10 +37,20 @@ test "following the advice clears every conflict, and none of it can be skipped"
     var mended = copy panels
     for index, at in reverse advised {
       if index != skipped {
-        mended.insert(at, Footprint { scale: :normal, is_reveal: false, words: 0 })
+        opens_scene = goes_below_scene and replace(edit mended[at].opens_scene, false)
+        mended.insert(at, Footprint { scale: :normal, is_reveal: false, words: 0, opens_scene })
       }
     }
 
     expect is_clear(mended, limits, first_page) == (skipped == -1)
   }
+}
+
+test "two panels can't share a page to make room for a turn if the second opens a scene" {
+  plain = Footprint { scale: :normal, is_reveal: false, words: 0 }
+  opener = Footprint { ..plain, opens_scene: true }
+  surprise = Footprint { ..plain, is_reveal: true }
+  limits = Limits { space: 6, words: 10 }
+  expect gaps([opener, plain, surprise], limits, 1) == []
+  expect gaps([plain, opener, surprise], limits, 1) == [2]
 }

@@ -24,6 +24,7 @@ pub fn paginate(script: Script, limits: Limits, first_page: Positive) -> Book {
   }
 
   claim is_numbered(result.pages, first_page)
+  claim every page in result.pages { is_one_scene(panels_on(page)) }
 
   // The breaks are the planner's, which no others can better.
   claim result.pages.map(page => page.panels.size)
@@ -84,6 +85,11 @@ spec fn keeps_limits(panels: [Panel], limits: Limits) -> Bool {
   panels.sum(panel => layout.space_taken(panel.scale, limits.space)) <= limits.space
     and panels.sum(panel => panel.spoken_words()) <= limits.words
     and every panel in panels { panel.scale is :normal | :big }
+}
+
+// A scene's first panel is the first on its page.
+spec fn is_one_scene(panels: [Panel]) -> Bool {
+  every at in 1..panels.size { panels[at].scene is none }
 }
 
 // No number is skipped or used twice, so an even page really is on the left.

@@ -10,13 +10,19 @@ pub data Limits {
 }
 
 // All that the planner is told about a panel.
-pub data Footprint { scale: Scale, is_reveal: Bool, words: Size }
+pub data Footprint { scale: Scale, is_reveal: Bool, words: Size, opens_scene: Bool = false }
 
 pub fn footprint(panel: Panel) -> Footprint {
   claim result.scale == panel.scale and result.is_reveal == panel.is_reveal
   claim result.words == panel.spoken_words()
+  claim result.opens_scene == (panel.scene is not none)
 
-  Footprint { scale: panel.scale, is_reveal: panel.is_reveal, words: panel.spoken_words() }
+  Footprint {
+    scale: panel.scale,
+    is_reveal: panel.is_reveal,
+    words: panel.spoken_words(),
+    opens_scene: panel.scene is not none,
+  }
 }
 
 // Holds the panels in first..end. A spread is one Page, which takes two numbers.
@@ -51,9 +57,12 @@ pub fn space_taken(scale: Scale, page_space: Space) -> Int {
   }
 }
 
-// A panel can always have a page to itself. Panels that share one have to be within both limits.
+// A panel can always have a page to itself. Panels that share one have to be within both limits,
+// and in the same scene.
 pub spec fn fits(panels: [Footprint], first: Int, end: Int, limits: Limits) -> Bool {
-  0 <= first < end <= panels.size and (end == first + 1 or is_within(panels[first..end], limits))
+  0 <= first < end <= panels.size
+    and (end == first + 1 or is_within(panels[first..end], limits))
+    and every at in first + 1..end { not panels[at].opens_scene }
 }
 
 pub spec fn is_within(panels: [Footprint], limits: Limits) -> Bool {

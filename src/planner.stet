@@ -125,6 +125,7 @@ fn furthest_end(panels: [Footprint], first: Size, limits: Limits) -> Size {
     invariant space == panels[first..at].sum(panel => layout.space_taken(panel.scale, limits.space))
     invariant words == panels[first..at].sum(panel => panel.words)
 
+    if at > first and panels[at].opens_scene { return at }
     space += layout.space_taken(panels[at].scale, limits.space)
     words += panels[at].words
     if space > limits.space or words > limits.words { return max(at, first + 1) }

@@ -1,6 +1,7 @@
 import ./script { Scale }
 
 // Each word is a panel: n, b, s or d for normal, big, splash or double, and then ! for a reveal.
+// A capital opens a scene.
 // Returns each page as its number and its count of panels.
 fn planned(
   story: Str,
@@ -9,7 +10,7 @@ fn planned(
   space: layout.Space = 6,
 ) -> Text {
   panels = story.words().map(word => Footprint {
-    scale: match word[0] {
+    scale: match word[0].lower_ascii() {
       'b' => :big
       's' => :splash
       'd' => :spread
@@ -17,6 +18,7 @@ fn planned(
     },
     is_reveal: word.ends_with("!"),
     words: words_each,
+    opens_scene: word[0] is 'A'..='Z',
   })
 
   plan(panels, Limits { space, words: 100 }, first_page)
@@ -61,6 +63,13 @@ test "a spread is split if that saves two reveals" {
   expect planned("n n n d s n! s n!") == "1:2 2:1 3:1 5:1 6:1 7:1 8:1"
 }
 
+test "a scene opens a page on either side, even if that spoils a reveal" {
+  expect planned("N n N n N") == "1:2 2:2 3:1"
+  expect planned("n n n n n n n N") == "1:4 2:3 3:1"
+  expect planned("n N n!") == "1:1 2:2"
+  expect planned("n n N n!") == "1:1 2:1 3:1 4:1"
+}
+
 // The model tries every way to break the story into pages.
 data Score { misplaced: Int, split_spreads: Int, earliness: Int, pages: Int, unevenness: Int }
 Score is Ordered
@@ -73,6 +82,7 @@ fn model_score(pages: [List<Footprint>], limits: Limits, first_page: Int) -> Sco
     var used = 0, room: Int = limits.space
     for at, panel in page {
       if panel.scale is :splash | :spread and page.size > 1 { return none }
+      if panel.opens_scene and at > 0 { return none }
       before = score.misplaced
       if panel.is_reveal and (at > 0 or is_odd) { score.misplaced += 1 }
       if panel.scale is :spread and is_odd {
@@ -115,24 +125,30 @@ fn every_division(panels: [Footprint]) -> List<List<List<Footprint>>> {
 }
 
 // Most panels are normal, so that there are many ways to divide them.
-table Sketch   | scale: Scale | is_reveal: Bool | words: Size {
-  silent       | :normal      | false           | 0
-  quiet        | :normal      | false           | 2
-  talking      | :normal      | false           | 5
-  speech       | :normal      | false           | 11
-  reveal_small | :normal      | true            | 3
-  big          | :big         | false           | 1
-  reveal_big   | :big         | true            | 0
-  splash       | :splash      | false           | 0
-  spread       | :spread      | false           | 4
-  reveal_wide  | :spread      | true            | 0
+table Sketch   | scale: Scale | is_reveal: Bool | words: Size | opens_scene: Bool {
+  silent       | :normal      | false           | 0           | false
+  quiet        | :normal      | false           | 2           | false
+  talking      | :normal      | false           | 5           | false
+  speech       | :normal      | false           | 11          | false
+  reveal_small | :normal      | true            | 3           | false
+  big          | :big         | false           | 1           | false
+  reveal_big   | :big         | true            | 0           | false
+  splash       | :splash      | false           | 0           | false
+  spread       | :spread      | false           | 4           | false
+  reveal_wide  | :spread      | true            | 0           | false
+  scene        | :normal      | false           | 1           | true
+  scene_reveal | :big         | true            | 0           | true
+}
+
+fn Sketch.footprint(self) -> Footprint {
+  Footprint { scale: @scale, is_reveal: @is_reveal, words: @words, opens_scene: @opens_scene }
 }
 
 type SmallSpace = Int where 1 <= it <= 12
 type Story = List<Sketch> where it.size <= 9
 
 fn expect_best_division(story: [Sketch], space: SmallSpace, starts_left: Bool) {
-  panels = story.map(it => Footprint { scale: it.scale, is_reveal: it.is_reveal, words: it.words })
+  panels = story.map(it => it.footprint())
   limits = Limits { space, words: 10 }
   first_page: Positive = if starts_left { 2 } else { 1 }
   pages = plan(panels, limits, first_page).map(page => copy panels[page.first..page.end])
@@ -153,11 +169,11 @@ test "no other division is better" (story: Story, space: SmallSpace, starts_left
 
 // Drawn stories seldom hit the clashes in which the order of the preferences decides.
 test "no other division is better for any story of five of these panels" {
-  sketches = [Sketch.talking, :reveal_small, :big, :spread]
+  sketches = [Sketch.talking, :reveal_small, :big, :spread, :scene]
   space = each(3, 9)
   starts_left = each(false, true)
-  for code in 0..1024 {
-    story = List.filled_by(5, at => sketches[(code >> (2 * at)) % 4])
+  for code in 0..5.pow(5) {
+    story = List.filled_by(5, at => sketches[code / 5.pow(at) % 5])
     expect_best_division(story, space, starts_left)
   }
 }
