@@ -14,6 +14,9 @@ pub type Conflict = early_reveal | split_spread | too_many_words
 
 pub fn Page.is_spread(self) -> Bool { @panels.any(placed => placed.panel.scale is :spread) }
 
+// The line of the scene that this page opens.
+pub fn Page.scene(self) -> Text? { @panels.first()?.panel.scene }
+
 pub fn Page.spoken_words(self) -> Int { @panels.sum(placed => placed.panel.spoken_words()) }
 
 pub fn paginate(script: Script, limits: Limits, first_page: Positive) -> Book {

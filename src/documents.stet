@@ -13,6 +13,7 @@ pub data Document { title: Text, blocks: List<Block> }
 
 pub type Block =
   | page(Text)
+  | scene(Text)
   | panel(Text)
   | conflict(Text)
   | remark(Text)
@@ -46,6 +47,7 @@ fn page_blocks(book: Book, page: Page, audience: Audience) -> List<Block> {
   claim is_numbered(result, balloon_numbers(result).size)
 
   var blocks: List<Block> = [:page(page_heading(page))], number = 0
+  if audience is :artist and page.scene() is some(scene) { blocks.push(:scene(scene)) }
   for at, placed in page.panels {
     invariant items_shown(blocks)
       == [Item.page] + page.panels[..at].flat_map(done => items_of(done))
@@ -124,7 +126,7 @@ spec fn items_in(block: Block) -> [Item] {
     :panel(_) => [:panel]
     :conflict(_) => [:conflict]
     :balloon(lettering) => [:balloon(lettering.dialogue)]
-    :remark(_) | :description(_) => []
+    :scene(_) | :remark(_) | :description(_) => []
   }
 }
 

@@ -29,7 +29,11 @@ type Phrases = List<Phrase> where it.size <= 4
 data Speech { kind: Kind, is_named: Bool, has_note: Bool, phrases: Phrases }
 type Speeches = List<Speech> where it.size <= 3
 
-data Draft { scale: Scale, is_reveal: Bool, is_described: Bool, speeches: Speeches }
+// A panel opens a scene on a 4, so that most can still share a page.
+type Roll = Int where 1 <= it <= 4
+
+data Draft { roll: Roll, scale: Scale, is_reveal: Bool, is_described: Bool, speeches: Speeches }
+
 pub type Drafts = List<Draft> where 1 <= it.size <= 12
 
 // A balloon starts with its place in the script, so that no two are alike.
@@ -37,6 +41,7 @@ pub data ModelBalloon { label: Text, typed: Text, html: Text }
 
 pub data ModelPanel {
   line: Int,
+  scene: Text?,
   scale: Scale,
   is_reveal: Bool,
   description: Text?,
@@ -48,8 +53,11 @@ pub data ModelPanel {
 pub fn typed_out(drafts: Drafts) -> (Text, List<ModelPanel>) {
   var text = "TITLE: Q&A\n", panels = List<ModelPanel>()
   for p, draft in drafts {
+    scene: Text? = if draft.roll == 4 { "SCENE {p}: The *big* reveal & after" } else { none }
+    if scene is some(line) { text.add("{line}\n") }
     var panel = ModelPanel {
       line: text.count("\n") + 1,
+      scene,
       scale: draft.scale,
       is_reveal: draft.is_reveal,
       description: if draft.is_described { "Shot {p} of *rain* & mud." } else { none },
@@ -110,6 +118,7 @@ pub fn ModelPage.can_be_shared(self, space: Int, word_limit: Int) -> Bool {
   @panels.all(panel => panel.scale is :normal | :big)
     and @panels.sum(panel => if panel.scale is :big { big_size } else { 1 }) <= space
     and @words() <= word_limit
+    and @panels[1..].all(panel => panel.scene is none)
 }
 
 pub fn ModelPage.numbers(self) -> Text {
@@ -168,6 +177,9 @@ pub fn document_lines(
     heading = "{if page.is_spread() { "PAGES" } else { "PAGE" }} {page.numbers()} ({page.side()}): "
       + "{page.panels.size.with_noun("panel")}, {page.words().with_noun("word")}"
     lines.push((heading, "<h2>{heading}</h2>"))
+    if is_for_artist and page.panels[0].scene is some(line) {
+      lines.push((line, "<h3>{escaped(line)}</h3>"))
+    }
 
     var number = 0
     for at, panel in page.panels {

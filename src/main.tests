@@ -157,6 +157,38 @@ test "conflicts are reported with their lines, and exit with 1" with scenarios {
   })
 }
 
+test "a scene opens a page even if that causes a conflict, which gets a hint" with scenarios {
+  with_tool(() => {
+    write_file("s.txt", "PANEL\nSCENE 2\nPANEL\nPANEL reveal\n")
+    expect run_command("s.txt") == CommandResult {
+      exit_code: 1,
+      stdout: """
+        Page  Side   Line  Words  Panels
+           1  right     1      0  [ ]
+           2  left      3      0  [ ] [reveal]!  SCENE 2
+
+        2 pages, 3 panels, 1 conflict
+
+        """,
+      stderr: """
+        s.txt:4: conflict: this reveal is panel 2 of page 2, so no page turn hides it
+        s.txt:4: hint: add a panel just before this one, to make room for a page turn
+
+        """,
+    }
+  })
+}
+
+test "a scene's line is shown as typed, in the plan and the artist's script" with scenarios {
+  with_tool(() => {
+    line = "SCENE  2:\t*Roof*\u{200f} <x>"
+    expect run_command("- -o out", input: " {line} \nPANEL").stdout.lines()[1]
+      == "   1  right     2      0  [ ]  {line}"
+    expect saved("out/artist-script.txt").ends_with("=\n\n{line}\n\nPanel 1\n")
+    expect not saved("out/lettering-list.txt").contains("SCENE")
+  })
+}
+
 fn refused(stderr: Str) -> CommandResult { CommandResult { exit_code: 2, stderr } }
 
 test "a script that can't be read exits with 2" with scenarios {
@@ -530,6 +562,7 @@ test "a drawn script's plan keeps the limits that were asked for, and each confl
         for conflict in conflicts { told.push("-:{panel.line}: conflict: {conflict}") }
       }
 
+      if page.panels[0].scene is some(line) { row.add(" {line}") }
       rows.push(row)
     }
 

@@ -9,7 +9,7 @@ pub fn render(document: Document) -> Text {
   for block in document.blocks {
     text.add(match block {
       :page(heading) => "\n\n{heading}\n{"=".repeat(heading.size)}\n"
-      :panel(heading) => "\n{heading}\n"
+      :scene(heading) | :panel(heading) => "\n{heading}\n"
       :conflict(message) => "  !! CONFLICT: {message}\n"
       :remark(line) | :description(line) => "  {line}\n"
       :balloon(balloon) => "    {balloon.number}. {balloon.label}: {balloon.dialogue.as_typed}\n"

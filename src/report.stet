@@ -22,7 +22,15 @@ pub fn page_plan(book: Book) -> Text {
     ])
   }
 
-  unicode.format_table(rows, [:right, :left, :right, :right]) + "\n{totals(book)}\n"
+  // A scene's line goes on afterward, since a table would line it up, and change a tab in it.
+  var plan = ""
+  for at, row in unicode.format_table(rows, [:right, :left, :right, :right]).lines() {
+    plan.add(row)
+    if at > 0 and book.pages[at - 1].scene() is some(scene) { plan.add("  {scene}") }
+    plan.push('\n')
+  }
+
+  plan + "\n{totals(book)}\n"
 }
 
 fn thumbnail(page: Page) -> Text {

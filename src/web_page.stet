@@ -21,7 +21,7 @@ pub fn render(document: Document) -> Text {
 fn render_block(block: Block) -> Html {
   match block {
     :page(heading) => "<h2>{heading}</h2>\n"
-    :panel(heading) => "<h3>{heading}</h3>\n"
+    :scene(heading) | :panel(heading) => "<h3>{heading}</h3>\n"
     :conflict(message) => "<p class=\"conflict\">Conflict: {message}</p>\n"
     :remark(line) => "<p class=\"remark\">{line}</p>\n"
     :description(line) => "<p>{line}</p>\n"

@@ -23,8 +23,8 @@ test "emphasis becomes bold and italic" {
 
 // Comics put translated speech in angle brackets, which mustn't vanish as tags.
 test "the writer's angle brackets are shown" {
-  page = rendered("TITLE: <x>\nPANEL\n<x>\n@<x> (<x>): <x> **<x>**", :artist)
-  expect not page.contains("<x>") and page.count("&lt;x&gt;") == 7
+  page = rendered("TITLE: <x>\nSCENE <x>\nPANEL\n<x>\n@<x> (<x>): <x> **<x>**", :artist)
+  expect not page.contains("<x>") and page.count("&lt;x&gt;") == 8
 }
 
 test "a page says that it's UTF-8, so that a browser shows accents as they were typed" {
