@@ -157,6 +157,42 @@ test "conflicts are reported with their lines, and exit with 1" with scenarios {
   })
 }
 
+test "only SCENE in capitals begins a scene, and Scene gets a warning" with scenarios {
+  with_tool(() => {
+    write_file(
+      "s.txt",
+      """
+        TITLE: T
+        SCENE 1: The dock
+        PANEL
+        @A: Go now.
+        PANEL
+
+        SCENE 2: The big reveal
+        // night
+
+        PANEL
+        Scene 3: Later
+        \\SCENE of the crime
+        PANEL big
+
+        """,
+    )
+    expect run_command("s.txt") == CommandResult {
+      stdout: """
+        Page  Side   Line  Words  Panels
+           1  right     3      2  [ ] [ ]  SCENE 1: The dock
+           2  left     10      0  [ ] [big]  SCENE 2: The big reveal
+
+        2 pages, 4 panels, 0 conflicts
+
+        """,
+      stderr: "s.txt:11: warning: this looks like a heading, but only a PANEL line is one. "
+        + "If that's right, begin the line with \\\n",
+    }
+  })
+}
+
 test "a scene opens a page even if that causes a conflict, which gets a hint" with scenarios {
   with_tool(() => {
     write_file("s.txt", "PANEL\nSCENE 2\nPANEL\nPANEL reveal\n")

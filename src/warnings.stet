@@ -82,7 +82,7 @@ fn about_prose(text: Str, script: Script) -> List<Remark> {
 // `cue_indent` is that of the balloon above, if this is the first description after one.
 fn warning_for(typed: Str, prose: Str, speakers: Set<Text>, cue_indent: Int?) -> Text? {
   if syntax.split_indent(typed).1.starts_with(`\`) { return none }
-  if looks_like_heading(prose) { return no_panel }
+  if looks_like_heading(prose) or looks_like_scene(prose) { return no_panel }
   if looks_like_balloon(prose, speakers) { return no_at }
   if cue_indent is some(indent) and syntax.indent_of(typed) > indent { return second_paragraph }
   none
@@ -108,6 +108,11 @@ fn looks_like_heading(prose: Str) -> Bool {
 
 fn is_heading_word(word: Str) -> Bool {
   word is "panel" | "page" | "big" | "splash" | "spread" | "reveal"
+}
+
+fn looks_like_scene(prose: Str) -> Bool {
+  (first_word, rest) = syntax.split_first_word(prose)
+  first_word is "Scene" | "scene" and not rest.cut(':').0.chars.any(c => unicode.is_letter(c))
 }
 
 fn looks_like_balloon(prose: Str, speakers: Set<Text>) -> Bool {

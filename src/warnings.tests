@@ -18,6 +18,25 @@ test "a mark on a line of its own gets a warning" {
     == [Remark { line: 5, message: no_panel }]
 }
 
+test "a scene's line that isn't in capitals gets the warning for a heading" {
+  expect warnings_for(each("Scene 2: The roof", "scene 2", "Scene", "Scene: night", "  scene (2)."))
+    == [Remark { line: 5, message: no_panel }]
+}
+
+test "a real scene's line gets no warning, and nor does a sentence about a scene" {
+  line = each(
+    "SCENE 2: The roof\nPANEL",
+    "  SCENE: JON: Hi.\nPANEL",
+    "Scene of carnage.",
+    "Scene 2b: The roof",
+    "Scene é: The roof",
+    "Scenes: 2",
+    "Scene reveal",
+    `\Scene 2: The roof`,
+  )
+  expect warnings_for(line) == []
+}
+
 test "ordinary description, comments and escaped lines get none" {
   line = each(
     "A big splash.",
