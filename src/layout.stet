@@ -2,6 +2,7 @@
 import ./script { Panel, Scale }
 
 pub type Space = Int where 1 <= it <= 1000
+pub type PageCount = Int where 1 <= it <= 1000
 pub type Positive = Int where 1 <= it <= 1_000_000_000  // so that sums of these always fit
 
 pub data Limits {

@@ -3,7 +3,11 @@
 // All that the earlier pages can do to the later ones is decide whether they start on the left or
 // on the right. So the planner works back from the last panel, and finds for each panel and each
 // side the best page that starts there.
-import ./layout { Footprint, Limits, Page, Positive, fits, follows, is_division, misplaced }
+part fitting
+
+import ./layout {
+  Footprint, Limits, Page, PageCount, Positive, fits, follows, is_division, misplaced,
+}
 import ./preferences { Rating, added, is_no_worse, length, misplacements, rating, rating_on }
 
 // What's wrong with a run of pages, with the most serious fault first.
@@ -103,9 +107,13 @@ fn best_choices(panels: [Footprint], limits: Limits) -> List<Choices> {
     invariant is_solved(panels, limits, best, first)
 
     last_end = furthest_end(panels, first, limits)
+    is_spread = panels[first].scale is :spread
+    left = best_page(panels, first, last_end, true, limits, end => best[end].on(is_spread).cost)
+    right =
+      best_page(panels, first, last_end, false, limits, end => best[end].on(not is_spread).cost)
     best[first] = Choices {
-      left: best_page(panels, first, last_end, true, limits, best),
-      right: best_page(panels, first, last_end, false, limits, best),
+      left: left else panic("a page can always hold one panel"),
+      right: right else panic("a page can always hold one panel"),
     }
   }
 
@@ -134,23 +142,28 @@ fn furthest_end(panels: [Footprint], first: Size, limits: Limits) -> Size {
   panels.size
 }
 
+// `rest` gives the cost of the pages after one that stops at `end`, or none if it can't stop there.
 fn best_page(
   panels: [Footprint],
   first: Size,
   last_end: Size,
   is_left: Bool,
   limits: Limits,
-  best: [Choices],
-) -> Choice {
-  claim first < result.end <= last_end
-  claim rating_of(result.cost) == by_way_of(panels, limits, best, first, result.end, is_left)
-  claim every end in first + 1..last_end + 1 {
-    is_no_worse(rating_of(result.cost), by_way_of(panels, limits, best, first, end, is_left))
+  rest: fn(Size) -> Cost?,
+) -> Choice? {
+  claim if result is some(choice) {
+    first < choice.end <= last_end
+      and rest(choice.end) is some(after)
+      and rating_of(choice.cost) == followed_by(panels, limits, first, choice.end, is_left, after)
   }
 
-  opener = panels[first]
-  is_next_left = is_left == (opener.scale is :spread)
-  var cost = opening_cost(opener, is_left, panels.size - first), chosen: Choice? = none
+  claim every end in first + 1..last_end + 1 {
+    if rest(end) is some(after) {
+      is_as_good(result, followed_by(panels, limits, first, end, is_left, after))
+    }
+  }
+
+  var cost = opening_cost(panels[first], is_left, panels.size - first), chosen: Choice? = none
   var unused = cost.pages * limits.space
   for at in first..last_end {
     invariant rating_of(cost) == Rating {
@@ -159,13 +172,16 @@ fn best_page(
     }
 
     invariant unused == preferences.spare_room(panels, first, at, limits)
-    invariant (chosen is none) == (at == first)
     invariant if chosen is some(choice) {
       first < choice.end <= at
-        and rating_of(choice.cost) == by_way_of(panels, limits, best, first, choice.end, is_left)
-        and every end in first + 1..at + 1 {
-          is_no_worse(rating_of(choice.cost), by_way_of(panels, limits, best, first, end, is_left))
-        }
+        and rest(choice.end) is some(after)
+        and rating_of(choice.cost) == followed_by(panels, limits, first, choice.end, is_left, after)
+    }
+
+    invariant every end in first + 1..at + 1 {
+      if rest(end) is some(after) {
+        is_as_good(chosen, followed_by(panels, limits, first, end, is_left, after))
+      }
     }
 
     if at > first and panels[at].is_reveal {
@@ -175,19 +191,20 @@ fn best_page(
 
     unused -= layout.space_taken(panels[at].scale, limits.space)
     cost.unevenness = unused * unused
-    total = cost.plus(best[at + 1].on(is_next_left).cost)
     prove rating_of(cost) == rating_on(panels, first, at + 1, is_left, limits) by {
       if at > first {
         preferences.one_more_panel(panels, first, at, is_left, limits)
       }
     }
 
+    total = cost.plus(rest(at + 1) else continue)
+
     // A tie goes to the fuller page, which leaves the roomier one for later in the scene.
     if chosen is some(rival) and rival.cost < total { continue }
     chosen = Choice { end: at + 1, cost: total }
   }
 
-  chosen else panic("a page can always hold one panel")
+  chosen
 }
 
 fn opening_cost(opener: Footprint, is_left: Bool, panels_to_go: Int) -> Cost {
@@ -211,6 +228,22 @@ spec fn rating_of(cost: Cost) -> Rating {
     pages: cost.pages,
     unevenness: cost.unevenness,
   }
+}
+
+// The rating of the page that holds the panels in first..end, with the pages after it.
+spec fn followed_by(
+  panels: [Footprint],
+  limits: Limits,
+  first: Int,
+  end: Int,
+  is_left: Bool,
+  after: Cost,
+) -> Rating {
+  added(rating_on(panels, first, end, is_left, limits), rating_of(after))
+}
+
+spec fn is_as_good(choice: Choice?, other: Rating) -> Bool {
+  choice is some(made) and is_no_worse(rating_of(made.cost), other)
 }
 
 // The rating that the table expects from panel `at` to the end.

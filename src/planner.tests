@@ -8,6 +8,7 @@ fn planned(
   first_page: Positive = 1,
   words_each: Size = 0,
   space: layout.Space = 6,
+  count: PageCount? = none,
 ) -> Text {
   panels = story.words().map(word => Footprint {
     scale: match word[0].lower_ascii() {
@@ -21,9 +22,14 @@ fn planned(
     opens_scene: word[0] is 'A'..='Z',
   })
 
-  plan(panels, Limits { space, words: 100 }, first_page)
-    .map(page => "{page.number}:{page.end - page.first}")
-    .join(" ")
+  limits = Limits { space, words: 100 }
+  pages = if count is some(asked) {
+    plan_to_count(panels, limits, first_page, asked)
+  } else {
+    plan(panels, limits, first_page)
+  }
+
+  pages.map(page => "{page.number}:{page.end - page.first}").join(" ")
 }
 
 test "panels are shared evenly among as few pages as will hold them" {
@@ -68,6 +74,23 @@ test "a scene opens a page on either side, even if that spoils a reveal" {
   expect planned("n n n n n n n N") == "1:4 2:3 3:1"
   expect planned("n N n!") == "1:1 2:2"
   expect planned("n n N n!") == "1:1 2:1 3:1 4:1"
+}
+
+test "a count is met by sharing the panels evenly, and a spread counts as two" {
+  expect planned("n n n n n n n n", count: 3) == "1:3 2:3 3:2"
+  expect planned("n n n n n n n n", first_page: 8, count: 3) == "8:3 9:3 10:2"
+  expect planned("n d n n", count: 5) == "1:1 2:1 4:1 5:1"
+}
+
+test "a count comes before the fewest conflicts" {
+  expect planned("n n n n n n n n!", count: 2) == "1:4 2:4"
+  expect planned("n n d", count: 4) == "1:1 2:1 3:1"
+}
+
+test "a count that can't be met gives the nearest length" {
+  expect planned("", count: 1) == ""
+  expect planned("n n n n n n n N", count: 2) == "1:4 2:3 3:1"
+  expect planned("n d n", count: 1000) == "1:1 2:1 4:1"
 }
 
 // The model tries every way to break the story into pages.
@@ -151,19 +174,35 @@ fn expect_best_division(story: [Sketch], space: SmallSpace, starts_left: Bool) {
   panels = story.map(it => it.footprint())
   limits = Limits { space, words: 10 }
   first_page: Positive = if starts_left { 2 } else { 1 }
-  pages = plan(panels, limits, first_page).map(page => copy panels[page.first..page.end])
+  scored = every_division(panels).filter_map(other => {
+    score = try model_score(other, limits, first_page)
+    Scored { score, sizes: other.map(page => page.size) }
+  })
 
-  expect pages.flat_map(page => page) == panels
-  divisions = every_division(panels)
-  best = divisions.filter_map(other => model_score(other, limits, first_page)).min()
-  expect best is not none and model_score(pages, limits, first_page) == best
-
-  // Of those that tie, it has the fuller pages first.
-  ties = divisions.filter(other => model_score(other, limits, first_page) == best)
-  expect ties.map(tie => tie.map(page => page.size)).max() == pages.map(page => page.size)
+  expect_best(panels, plan(panels, limits, first_page), scored)
+  for count in 1..=panels.size + panels.count(panel => panel.scale is :spread) + 1 {
+    miss = scored.map(it => (it.score.pages - count).abs()).min()
+    nearest = scored.filter(it => (it.score.pages - count).abs() == miss)
+    expect_best(panels, plan_to_count(panels, limits, first_page, count), nearest)
+  }
 }
 
-test "no other division is better" (story: Story, space: SmallSpace, starts_left: Bool) {
+data Scored { score: Score, sizes: List<Size> }
+
+fn expect_best(panels: [Footprint], pages: [Page], rivals: [Scored]) {
+  expect pages.flat_map(page => copy panels[page.first..page.end]) == panels
+  best = rivals.map(it => it.score).min()
+
+  // Of those that tie, it has the fuller pages first.
+  ties = rivals.filter(it => it.score == best)
+  expect ties.map(tie => tie.sizes).max() == pages.map(page => Size(page.end - page.first))
+}
+
+test "no other division is better, at any count or with none" (
+  story: Story,
+  space: SmallSpace,
+  starts_left: Bool,
+) {
   expect_best_division(story, space, starts_left)
 }
 
