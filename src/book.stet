@@ -1,6 +1,7 @@
 // The script in its pages, with the conflicts that the planner couldn't avoid.
-import ./layout { Footprint, Limits, Positive }
+import ./layout { Footprint, Limits, PageCount, Positive }
 import ./planner
+import ./preferences
 import ./script { Panel, Script }
 
 pub data Book { title: Text?, limits: Limits, pages: List<Page> }
@@ -10,7 +11,10 @@ pub data Page { number: Int, panels: List<Placed> }
 
 pub data Placed { panel: Panel, conflicts: List<Conflict> }
 
-pub type Conflict = early_reveal | split_spread | too_many_words
+pub type Conflict = early_reveal | split_spread | too_many_words | missed_count(Miss)
+
+// The story takes `pages`, which is as near as it can come to what was asked for.
+pub data Miss { pages: Int, asked: PageCount }
 
 pub fn Page.is_spread(self) -> Bool { @panels.any(placed => placed.panel.scale is :spread) }
 
@@ -19,7 +23,12 @@ pub fn Page.scene(self) -> Text? { @panels.first()?.panel.scene }
 
 pub fn Page.spoken_words(self) -> Int { @panels.sum(placed => placed.panel.spoken_words()) }
 
-pub fn paginate(script: Script, limits: Limits, first_page: Positive) -> Book {
+pub fn paginate(
+  script: Script,
+  limits: Limits,
+  first_page: Positive,
+  count: PageCount? = none,
+) -> Book {
   // No panel is lost, repeated, moved or changed, so each still has its own balloons.
   claim result.pages.flat_map(page => panels_on(page)) == script.panels
   claim every page in result.pages {
@@ -31,19 +40,22 @@ pub fn paginate(script: Script, limits: Limits, first_page: Positive) -> Book {
 
   // The breaks are the planner's, which no others can better.
   claim result.pages.map(page => page.panels.size)
-    == planner.plan(script.panels.map(panel => layout.footprint(panel)), limits, first_page)
+    == page_breaks(script.panels.map(panel => layout.footprint(panel)), limits, first_page, count)
       .map(page => page.end - page.first)
 
   // So the writer is told of no more early reveals and split spreads than any other breaks have.
+  // With a count, that's any others of the same length.
   spec outline = script.panels.map(panel => layout.footprint(panel))
   claim every other: List<layout.Page> {
-    if layout.is_division(outline, other, limits, first_page) {
+    if layout.is_division(outline, other, limits, first_page)
+        and (count is none or preferences.length(outline, other) == result.length()) {
       result.pages.sum(page => misplacements_marked(page)) <= layout.misplaced(outline, other)
     }
   }
 
   footprints = script.panels.map(panel => layout.footprint(panel))
-  planned = planner.plan(footprints, limits, first_page)
+  planned = page_breaks(footprints, limits, first_page, count)
+  total = planned.sum(page => layout.pages_taken(footprints[page.first].scale))
   var pages = List<Page>()
   for at, page in planned {
     invariant pages.flat_map(done => panels_on(done))
@@ -59,11 +71,37 @@ pub fn paginate(script: Script, limits: Limits, first_page: Positive) -> Book {
 
     proof fitting_keeps_limits(script.panels, footprints, page.first, page.end, limits)
     proof misplacements_agree(script.panels, footprints, page, limits)
-    pages.push(fill_page(page.number, script.panels[page.first..page.end], limits))
+    var filled = fill_page(page.number, script.panels[page.first..page.end], limits)
+    if count is some(asked) { filled.mark_miss(page.number - first_page, total, asked) }
+    pages.push(filled)
   }
 
   Book { title: script.title, limits, pages }
 }
+
+fn page_breaks(
+  panels: [Footprint],
+  limits: Limits,
+  first_page: Positive,
+  count: PageCount?,
+) -> List<layout.Page> {
+  asked = count else return planner.plan(panels, limits, first_page)
+  planner.plan_to_count(panels, limits, first_page, asked)
+}
+
+// Marks the first panel that's beyond the count, or the last of a story that falls short, if it's
+// on this page. The story takes `total` pages, and `before` of them come before this one.
+fn Page.mark_miss(edit self, before: Int, total: Int, asked: PageCount) {
+  conflict = Conflict.missed_count(Miss { pages: total, asked })
+  after = before + layout.pages_taken(@panels[0].panel.scale)
+  if before <= asked < after {
+    @panels[0].conflicts.push(conflict)
+  } else if after == total and total < asked {
+    @panels[@panels.size - 1].conflicts.push(conflict)
+  }
+}
+
+pub spec fn Book.length(self) -> Int { @pages.sum(page => number_after(page) - page.number) }
 
 pub spec fn Book.is_clear(self) -> Bool {
   every page in @pages {
@@ -74,7 +112,9 @@ pub spec fn Book.is_clear(self) -> Bool {
 spec fn panels_on(page: Page) -> [Panel] { page.panels.map(placed => placed.panel) }
 
 spec fn misplacements_marked(page: Page) -> Int {
-  page.panels.sum(placed => placed.conflicts.count(conflict => conflict is not :too_many_words))
+  page.panels.sum(
+    placed => placed.conflicts.count(conflict => conflict is :early_reveal | :split_spread)
+  )
 }
 
 spec fn misplacements_among(panels: [Panel], page_number: Int) -> Int {
@@ -127,8 +167,9 @@ fn fill_page(number: Int, panels: [Panel], limits: Limits) -> Page {
   var placed = List<Placed>()
   for at, panel in panels {
     // This keeps the proof's search short.
-    invariant placed.sum(done => done.conflicts.count(conflict => conflict is not :too_many_words))
-      == misplacements_among(panels[..at], number)
+    invariant placed.sum(
+      done => done.conflicts.count(conflict => conflict is :early_reveal | :split_spread)
+    ) == misplacements_among(panels[..at], number)
 
     follows_turn = at == 0 and layout.is_left_hand(number)
     placed.push(Placed { panel, conflicts: conflicts_of(panel, follows_turn, limits) })

@@ -107,7 +107,11 @@ pub fn ModelPanel.marks(self) -> Text {
   "{scale} {if @is_reveal { "reveal" } else { "" }}".trim()
 }
 
-pub data ModelPage { number: Int, panels: List<ModelPanel> }
+pub data ModelPage {
+  number: Int,
+  panels: List<ModelPanel>,
+  miss: (Int, Text)? = none,  // the position of the panel that's told of a missed count, and how
+}
 
 pub fn ModelPage.is_spread(self) -> Bool { @panels[0].scale is :spread }
 
@@ -149,6 +153,7 @@ pub fn ModelPage.conflicts(self, at: Int, word_limit: Int) -> List<Text> {
     found.push("this panel has {panel.words} spoken words by itself, and the limit is {limit}")
   }
 
+  if @miss is some((missed_at, message)) and missed_at == at { found.push(message) }
   found
 }
 
@@ -163,6 +168,21 @@ pub fn divided(panels: [ModelPanel], sizes: [Int], first_page: Int) -> List<Mode
   }
 
   pages
+}
+
+pub fn length(pages: [ModelPage]) -> Int { pages.size + pages.count(page => page.is_spread()) }
+
+pub fn mark_missed_count(edit pages: List<ModelPage>, count: Int) {
+  total = length(pages)
+  ending = "{total} {if total == 1 { "page" } else { "pages" }}, but --pages is {count}"
+  if total > count {
+    var beyond = 0
+    while length(pages[..beyond + 1]) <= count { beyond += 1 }
+    pages[beyond].miss = (0, "the story needs at least {ending}")
+  } else if total < count {
+    edit last = pages[pages.size - 1]
+    last.miss = (last.panels.size - 1, "the story fills at most {ending}")
+  }
 }
 
 // A document's lines from its first page on, without indents, underlines or blank lines.

@@ -3,7 +3,7 @@ import cli
 import io
 import ./book { Book }
 import ./documents { Audience }
-import ./layout { Limits, Positive, Space }
+import ./layout { Limits, PageCount, Positive, Space }
 import ./parser
 import ./plain_text
 import ./report { Remark }
@@ -19,6 +19,7 @@ data Options {
   space: Space = 6,          // how many normal panels fill a page
   words: Positive = 150,     // the most spoken words on a page
   first_page: Positive = 1,  // the story's first page. Odd pages are on the right
+  pages: PageCount?,         // make the story take exactly this many pages
 } where out is not none or not html, "--html needs --out"
 
 Options is cli.Cli { script as "SCRIPT", out as "-o --out FOLDER" }
@@ -63,8 +64,8 @@ fn run(options: Options) -> Outcome {
     }
   }
 
-  claim before book.paginate(script, limits, first_page) {
-    is_script_read(script) and is_as_asked(options, limits, first_page)
+  claim before book.paginate(script, limits, first_page, count) {
+    is_script_read(script) and is_as_asked(options, limits, first_page) and count == options.pages
   }
 
   claim before report.hints(script, limits, first_page) {
@@ -133,7 +134,7 @@ fn run(options: Options) -> Outcome {
   }
 
   limits = Limits { space: options.space, words: options.words }
-  planned = book.paginate(script, limits, options.first_page)
+  planned = book.paginate(script, limits, options.first_page, options.pages)
   if options.out is some(folder) {
     is_in_the_way = would_replace_script(options, folder.path()) catch e {
       return give_up(:lost_output, e)

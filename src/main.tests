@@ -225,6 +225,107 @@ test "a scene's line is shown as typed, in the plan and the artist's script" wit
   })
 }
 
+test "--pages stretches a story to that many" with scenarios {
+  with_tool(() => {
+    write_file("s.txt", "PANEL\n".repeat(8))
+    expect run_command("s.txt --pages 3") == CommandResult {
+      stdout: """
+        Page  Side   Line  Words  Panels
+           1  right     1      0  [ ] [ ] [ ]
+           2  left      4      0  [ ] [ ] [ ]
+           3  right     7      0  [ ] [ ]
+
+        3 pages, 8 panels, 0 conflicts
+
+        """,
+    }
+  })
+}
+
+test "--pages counts from the first page, and keeps scenes and spreads" with scenarios {
+  with_tool(() => {
+    write_file(
+      "s.txt",
+      "PANEL\n".repeat(4)
+        + "SCENE: At sea\nPANEL spread reveal\nPANEL\nPANEL\nSCENE\n"
+        + "PANEL\n".repeat(3),
+    )
+    expect run_command("s.txt --pages 8 --first-page 3") == CommandResult {
+      stdout: """
+        Page  Side    Line  Words  Panels
+           3  right      1      0  [ ] [ ]
+           4  left       3      0  [ ]
+           5  right      4      0  [ ]
+         6-7  facing     6      0  [spread reveal]  SCENE: At sea
+           8  left       7      0  [ ] [ ]
+           9  right     10      0  [ ] [ ]  SCENE
+          10  left      12      0  [ ]
+
+        8 pages, 10 panels, 0 conflicts
+
+        """,
+    }
+  })
+}
+
+test "a story that's too long is marked at the first panel that's partly beyond the count"
+    with scenarios {
+  with_tool(() => {
+    write_file("s.txt", "PANEL\n".repeat(7) + "SCENE 2\nPANEL\nPANEL\nPANEL spread\nPANEL\n")
+    expect run_command("s.txt --pages 4") == CommandResult {
+      exit_code: 1,
+      stdout: """
+        Page  Side    Line  Words  Panels
+           1  right      1      0  [ ] [ ] [ ] [ ]
+           2  left       5      0  [ ] [ ] [ ]
+           3  right      9      0  [ ] [ ]  SCENE 2
+         4-5  facing    11      0  [spread]!
+           6  left      12      0  [ ]
+
+        6 pages, 11 panels, 1 conflict
+
+        """,
+      stderr: "s.txt:11: conflict: the story needs at least 6 pages, but --pages is 4\n",
+    }
+  })
+}
+
+test "a story that's too short is marked at its last panel" with scenarios {
+  with_tool(() => {
+    write_file("s.txt", "PANEL\nPANEL spread\nPANEL\n")
+    expect run_command("s.txt --pages 6") == CommandResult {
+      exit_code: 1,
+      stdout: """
+        Page  Side    Line  Words  Panels
+           1  right      1      0  [ ]
+         2-3  facing     2      0  [spread]
+           4  left       3      0  [ ]!
+
+        4 pages, 3 panels, 1 conflict
+
+        """,
+      stderr: "s.txt:3: conflict: the story fills at most 4 pages, but --pages is 6\n",
+    }
+  })
+}
+
+test "a missed count comes after its panel's other conflicts, in both documents too"
+    with scenarios {
+  with_tool(() => {
+    result = run_command("- --pages 1000 --words 1 -o out", input: "PANEL reveal\n@A: a b")
+    missed = "the story fills at most 1 page, but --pages is 1000"
+    expect result.exit_code == 1 and result.stdout.ends_with("1 page, 1 panel, 3 conflicts\n")
+    expect result.stderr.lines()[2] == "-:1: conflict: {missed}"
+    for path in document_paths {
+      expect saved(path).contains("the limit is 1\n  !! CONFLICT: {missed}\n")
+    }
+  })
+}
+
+test "--help gives --pages" with scenarios {
+  with_tool(() => { expect run_command("--help").stdout.contains("--pages N") })
+}
+
 fn refused(stderr: Str) -> CommandResult { CommandResult { exit_code: 2, stderr } }
 
 test "a script that can't be read exits with 2" with scenarios {
@@ -281,7 +382,7 @@ test "each kind of mistake is explained at its line" with scenarios {
 test "a scene's mistakes are explained at their lines" with scenarios {
   with_tool(() => {
     write_file("s.txt", "PANEL\nSCENE 2: The roof\nIt is raining.\nPANEL\n")
-    expect run_command("s.txt") == refused(
+    expect run_command("s.txt --pages 2") == refused(
       "s.txt:3: error: only blank lines and // comments can come between a SCENE line and its first PANEL\n"
     )
     expect run_command("-", input: "PANEL\nSCENE of the crime") == refused(
@@ -298,6 +399,8 @@ test "an option that's out of range exits with 2" with scenarios {
       "--words 0",
       "--words x",
       "--words 1000000001",
+      "--pages 0",
+      "--pages 1001",
       "--first-page 0",
       "--first-page 1000000001",
     ] {
@@ -544,10 +647,12 @@ test "warnings, conflicts and hints are all told, however many there are" with s
 
 type SmallSpace = Int where 1 <= it <= 12
 type FewWords = Int where 1 <= it <= 40
-data Asked { space: SmallSpace, words: FewWords, first_page: Positive }
+type FewPages = Int where 1 <= it <= 16
+data Asked { space: SmallSpace, words: FewWords, first_page: Positive, pages: FewPages? }
 
 fn Asked.options(self) -> Text {
-  "--space {@space} --words {@words} --first-page {@first_page}"
+  pages: Text = if @pages is some(count) { "--pages {count}" } else { "" }
+  "--space {@space} --words {@words} --first-page {@first_page} {pages}"
 }
 
 // Runs the command, and takes its page breaks from the count of boxes in each row of its plan.
@@ -556,7 +661,9 @@ fn run_drafts(drawn: Drafts, asked: Asked, more: Str = "") -> (CommandResult, Li
   result = run_command("- {asked.options()} {more}", input)
   sizes = result.stdout.lines().map(row => Int(row.count("["))).filter(size => size > 0)
   expect sizes.sum() == panels.size
-  (result, drafts.divided(panels, sizes, asked.first_page))
+  var pages = drafts.divided(panels, sizes, asked.first_page)
+  if asked.pages is some(count) { drafts.mark_missed_count(edit pages, count) }
+  (result, pages)
 }
 
 test "a drawn script's documents have all that was typed, as text and as HTML" (
@@ -602,7 +709,7 @@ test "a drawn script's plan keeps the limits that were asked for, and each confl
       rows.push(row)
     }
 
-    page_count = pages.size + pages.count(page => page.is_spread())
+    page_count = drafts.length(pages)
     rows.push("")
     rows.push(
       "{page_count.with_noun("page")}, {drawn.size.with_noun("panel")}, {told.size.with_noun("conflict")}"
@@ -641,9 +748,10 @@ test "invisible characters in a line's indent don't change what a drawn script m
 
 test "adding a panel at each hint clears a drawn script's reveals and spreads" (
   drawn: Drafts,
-  asked: Asked,
+  options: Asked,
 ) with scenarios {
   with_tool(() => {
+    asked = Asked { ..options, pages: none }  // The hints are for a run without a count.
     (before, _) = run_drafts(drawn, asked)
     var mended = ""
     for index, line in drafts.typed_out(drawn).0.lines() {

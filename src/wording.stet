@@ -35,5 +35,9 @@ pub fn explain(conflict: Conflict, page: Page, at: Int, limits: Limits) -> Text 
     :split_spread =>
       "this spread is on pages {page.number} and {page.number + 1}, which don't face each other"
     :too_many_words => "this panel has {panel.spoken_words()} spoken words by itself, and the limit is {book.words_allowed(panel, limits)}"
+    :missed_count(miss) => {
+      bound = if miss.pages > miss.asked { "needs at least" } else { "fills at most" }
+      "the story {bound} {miss.pages.with_noun("page")}, but --pages is {miss.asked}"
+    }
   }
 }
