@@ -23,6 +23,15 @@ pub fn Page.scene(self) -> Text? { @panels.first()?.panel.scene }
 
 pub fn Page.spoken_words(self) -> Int { @panels.sum(placed => placed.panel.spoken_words()) }
 
+// The conflicts of reveals and spreads.
+pub fn Book.misplacements(self) -> Int {
+  @pages.sum(
+    page => page.panels.sum(
+      placed => placed.conflicts.count(it => it is :early_reveal | :split_spread)
+    )
+  )
+}
+
 pub fn paginate(
   script: Script,
   limits: Limits,

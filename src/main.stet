@@ -72,6 +72,12 @@ fn run(options: Options) -> Outcome {
     is_script_read(script) and is_as_asked(options, limits, first_page)
   }
 
+  claim before report.count_hints(script, fitted, first_page) {
+    is_script_read(script)
+      and first_page == options.first_page
+      and any book.paginate returned planned { planned == fitted }
+  }
+
   // Nothing is saved but that book's documents, and never over the script.
   claim never uses files except [files.read, io.make_folders, io.save]
   claim before io.save(path, text, _) {
@@ -152,6 +158,10 @@ fn run(options: Options) -> Outcome {
   conflicts = report.conflicts(planned)
   tell(options, "warning", warnings.find(input.utf8_lossy(), script))
   tell(options, "conflict", conflicts)
+  if options.pages is not none {
+    tell(options, "hint", report.count_hints(script, planned, options.first_page))
+  }
+
   tell(options, "hint", report.hints(script, limits, options.first_page))
   if conflicts.is_empty() { :planned } else { :conflicts }
 }

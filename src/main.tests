@@ -322,6 +322,28 @@ test "a missed count comes after its panel's other conflicts, in both documents 
   })
 }
 
+test "a count that costs a reveal gets a hint of the length without it" with scenarios {
+  with_tool(() => {
+    write_file("s.txt", "PANEL\n".repeat(7) + "PANEL reveal\n")
+    expect run_command("s.txt --pages 2") == CommandResult {
+      exit_code: 1,
+      stdout: """
+        Page  Side   Line  Words  Panels
+           1  right     1      0  [ ] [ ] [ ] [ ]
+           2  left      5      0  [ ] [ ] [ ] [reveal]!
+
+        2 pages, 8 panels, 1 conflict
+
+        """,
+      stderr: """
+        s.txt:8: conflict: this reveal is panel 4 of page 2, so no page turn hides it
+        s.txt:1: hint: without --pages, the story takes 4 pages and has fewer conflicts
+
+        """,
+    }
+  })
+}
+
 test "--help gives --pages" with scenarios {
   with_tool(() => { expect run_command("--help").stdout.contains("--pages N") })
 }
@@ -763,5 +785,35 @@ test "adding a panel at each hint clears a drawn script's reveals and spreads" (
     expect after.stderr.lines().all(line => line.contains("spoken words by itself"))
     expect before.stderr.contains(": hint: ")
       == ["reveal", "spread"].any(mark => before.stderr.contains(": conflict: this {mark}"))
+  })
+}
+
+fn misplacements_told(result: CommandResult) -> Int {
+  result.stderr.count(": conflict: this reveal") + result.stderr.count(": conflict: this spread")
+}
+
+fn hints_told(result: CommandResult) -> List<Text> {
+  result.stderr.lines().filter(line => line.contains(": hint: ")).map(line => "{line}")
+}
+
+test "at every count, a drawn script has the hints of its free plan, after any about that plan" (
+  drawn: Drafts,
+  asked: Asked,
+) with scenarios {
+  with_tool(() => {
+    (free, pages) = run_drafts(drawn, Asked { ..asked, pages: none })
+    length = drafts.length(pages).with_noun("page")
+    for count in 1..=min(2 * drawn.size + 1, 16) {
+      (fitted, _) = run_drafts(drawn, Asked { ..asked, pages: count })
+      var expected = List<Text>()
+      if misplacements_told(free) < misplacements_told(fitted) {
+        expected.push(
+          "-:{pages[0].panels[0].line}: hint: without --pages, the story takes {length} and has fewer conflicts"
+        )
+      }
+
+      expect hints_told(fitted) == expected + hints_told(free)
+      if count == drafts.length(pages) { expect fitted == free }
+    }
   })
 }

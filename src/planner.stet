@@ -97,6 +97,14 @@ pub fn plan(panels: [Footprint], limits: Limits, first_page: Positive) -> List<P
   pages
 }
 
+pub data Summary { pages: Int, misplaced: Int }
+
+// What `plan` would come to.
+pub fn summary(panels: [Footprint], limits: Limits, first_page: Positive) -> Summary {
+  cost = best_choices(panels, limits)[0].on(layout.is_left_hand(first_page)).cost
+  Summary { pages: cost.pages, misplaced: cost.misplaced }
+}
+
 // Has an entry for each panel, and one more for the end of the story, which costs nothing.
 fn best_choices(panels: [Footprint], limits: Limits) -> List<Choices> {
   claim is_solved(panels, limits, result, 0)

@@ -4,6 +4,7 @@ import ./advice
 import ./book { Book, Page, Placed }
 import ./layout { Limits, Positive }
 import ./parser { Mistakes }
+import ./planner
 import ./script { Script }
 import ./wording
 
@@ -86,6 +87,16 @@ spec fn lines_of(remarks: [Remark]) -> [Int] { remarks.map(remark => remark.line
 
 spec fn conflict_lines(panels: [Placed]) -> [Int] {
   panels.flat_map(placed => placed.conflicts.map(_ => placed.panel.line))
+}
+
+// For a book that was made to a count, says if that's what costs it a reveal or a spread.
+pub fn count_hints(script: Script, book: Book, first_page: Positive) -> List<Remark> {
+  footprints = script.panels.map(panel => layout.footprint(panel))
+  free = planner.summary(footprints, book.limits, first_page)
+  if free.misplaced >= book.misplacements() { return [] }
+  message =
+    "without --pages, the story takes {free.pages.with_noun("page")} and has fewer conflicts"
+  [Remark { line: script.panels[0].line, message }]
 }
 
 pub fn hints(script: Script, limits: Limits, first_page: Positive) -> List<Remark> {
