@@ -80,7 +80,10 @@ fn best_page_of(
   limits: Limits,
   best: [Endings],
 ) -> Choice? {
+  // With one more panel at its start, the best page never stops later, since spare room counts by
+  // its square. Without this bound, a large --space would try hundreds of ends each time.
+  bound = min(last_end, best[first + 1].taking(to_go)?.end else last_end)
   is_left = layout.is_left_hand(end_page - to_go)
   later = to_go - layout.pages_taken(panels[first].scale)
-  best_page(panels, first, last_end, is_left, limits, end => best[end].taking(later)?.cost)
+  best_page(panels, first, bound, is_left, limits, end => best[end].taking(later)?.cost)
 }

@@ -25,3 +25,22 @@ awk 'BEGIN { for (i = 0; i < 100000; i++) print "PANEL\n@A: f*c*k\n\n  Two." }' 
 "$PROGRAM" warned.txt > plan 2> errors
 cut -d : -f 2 errors > found
 seq 2 2 400000 | cmp - found
+
+# A book of 500 pages and 2,500 panels, on ordinary pages and on the largest.
+awk 'BEGIN { for (i = 1; i <= 2500; i++) {
+  if (i % 250 == 1) print "SCENE " i
+  print (i % 97 == 0 ? "PANEL reveal" : "PANEL"); print "@A: line " i
+} }' > book.txt
+grep -v SCENE book.txt > one-scene.txt
+for script in book.txt one-scene.txt; do
+  for limits in "" "--space 1000 --words 1000000000"; do
+    "$PROGRAM" "$script" --pages 500 $limits > plan
+    tail -n 1 plan | grep -qxF '500 pages, 2,500 panels, 0 conflicts'
+  done
+done
+
+# A story that's far too long for the largest count.
+code=0
+"$PROGRAM" long.txt --pages 1000 > plan 2> errors || code=$?
+[ "$code" = 1 ]
+grep -qF 'the story needs at least 16,720 pages, but --pages is 1000' errors
