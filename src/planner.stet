@@ -8,7 +8,9 @@ part fitting
 import ./layout {
   Footprint, Limits, Page, PageCount, Positive, fits, follows, is_division, misplaced,
 }
-import ./preferences { Rating, added, is_no_worse, length, misplacements, rating, rating_on }
+import ./preferences {
+  Rating, added, is_as_near, is_no_worse, length, misplacements, rating, rating_on, width,
+}
 
 // What's wrong with a run of pages, with the most serious fault first.
 data Cost {

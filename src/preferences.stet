@@ -80,7 +80,13 @@ pub spec fn length(panels: [Footprint], pages: [Page]) -> Int {
   pages.sum(page => width(panels, page.first))
 }
 
-spec fn width(panels: [Footprint], first: Int) -> Int {
+// A length is the count that was asked for, or else the other one misses it by as much or more, and
+// on the same side.
+pub spec fn is_as_near(length_of_plan: Int, other: Int, count: Int) -> Bool {
+  length_of_plan == count or count < length_of_plan <= other or other <= length_of_plan < count
+}
+
+pub spec fn width(panels: [Footprint], first: Int) -> Int {
   if 0 <= first < panels.size and panels[first].scale is :spread { 2 } else { 1 }
 }
 
@@ -117,6 +123,69 @@ pub proof fn one_more_panel(
   claim after.split_spreads == before.split_spreads
   claim after.earliness
     == before.earliness + if panels[at].is_reveal { panels.size - at } else { 0 }
+}
+
+// A panel that's put at the start of a page does no more harm to a short page than to a long one.
+pub proof fn favors_the_shorter(
+  panels: [Footprint],
+  first: Int,
+  near: Int,
+  far: Int,
+  is_left: Bool,
+  limits: Limits,
+) {
+  require 0 <= first, first + 1 < near <= far <= panels.size
+  require width(panels, first) == 1, width(panels, first + 1) == 1
+  claim is_no_worse(
+    added(
+      rating_on(panels, first, near, is_left, limits),
+      rating_on(panels, first + 1, far, is_left, limits),
+    ),
+    added(
+      rating_on(panels, first, far, is_left, limits),
+      rating_on(panels, first + 1, near, is_left, limits),
+    ),
+  )
+
+  same_faults(panels, first, near, far, is_left, limits)
+  spec taken = layout.space_taken(panels[first].scale, limits.space)
+  spec more = spare_room(panels, first + 1, near, limits)
+  spec less = spare_room(panels, first + 1, far, limits)
+  prove spare_room(panels, first, near, limits) == more - taken
+  prove spare_room(panels, first, far, limits) == less - taken
+  prove less <= more
+  prove squared(more - taken) + squared(less) <= squared(less - taken) + squared(more)
+}
+
+// The panels in near..far bring the same conflicts to a page, wherever it starts.
+proof fn same_faults(
+  panels: [Footprint],
+  first: Int,
+  near: Int,
+  far: Int,
+  is_left: Bool,
+  limits: Limits,
+) {
+  require 0 <= first, first + 1 < near <= far <= panels.size
+  decreases far - near
+
+  spec a = added(
+    rating_on(panels, first, near, is_left, limits),
+    rating_on(panels, first + 1, far, is_left, limits),
+  )
+  spec b = added(
+    rating_on(panels, first, far, is_left, limits),
+    rating_on(panels, first + 1, near, is_left, limits),
+  )
+  claim a.misplaced == b.misplaced
+    and a.split_spreads == b.split_spreads
+    and a.earliness == b.earliness
+
+  if near < far {
+    same_faults(panels, first, near, far - 1, is_left, limits)
+    one_more_panel(panels, first, far - 1, is_left, limits)
+    one_more_panel(panels, first + 1, far - 1, is_left, limits)
+  }
 }
 
 // A page adds its own rating to that of the pages before or after it.
