@@ -62,9 +62,26 @@ pub fn paginate(
     }
   }
 
+  // The writer gets the pages that were asked for if any breaks allow it, and else the nearest
+  // count.
+  claim every other: List<layout.Page> {
+    if layout.is_division(outline, other, limits, first_page) and count is some(asked) {
+      preferences.is_as_near(result.length(), preferences.length(outline, other), asked)
+    }
+  }
+
+  claim every page in result.pages { marks_its_miss(page, first_page, result.length(), count) }
+
+  // A book of another length is never passed as clean, and is marked just once.
+  claim if count is some(asked) and script.panels.size > 0 {
+    result.pages.sum(page => misses_marked(page)) == (if result.length() == asked { 0 } else { 1 })
+      and (result.length() == asked or not result.is_clear())
+  }
+
   footprints = script.panels.map(panel => layout.footprint(panel))
   planned = page_breaks(footprints, limits, first_page, count)
   total = planned.sum(page => layout.pages_taken(footprints[page.first].scale))
+  prove total == preferences.length(footprints, planned)
   var pages = List<Page>()
   for at, page in planned {
     invariant pages.flat_map(done => panels_on(done))
@@ -78,13 +95,51 @@ pub fn paginate(
     invariant pages.sum(done => misplacements_marked(done))
       == layout.misplaced(footprints, planned[..at])
 
+    invariant pages.size == at
+    invariant every i in 0..at {
+      pages[i].number == planned[i].number
+        and pages[i].panels.size == planned[i].end - planned[i].first
+        and number_after(pages[i])
+          == planned[i].number + preferences.width(footprints, planned[i].first)
+    }
+
+    invariant every done in pages {
+      is_one_scene(panels_on(done)) and marks_its_miss(done, first_page, total, count)
+    }
+
+    invariant pages.sum(done => number_after(done) - done.number)
+      == preferences.length(footprints, planned[..at])
+    invariant if at < planned.size {
+      planned[at].number == first_page + preferences.length(footprints, planned[..at])
+    }
+
+    invariant if count is some(asked) {
+      is_told = asked < preferences.length(footprints, planned[..at])
+        or (0 < at == planned.size and total < asked)
+      pages.sum(done => misses_marked(done)) == if is_told { 1 } else { 0 }
+    }
+
+    prove layout.fits(footprints, page.first, page.end, limits)
+    prove planned[..at + 1] == planned[..at] + [page]
+    prove total
+      == preferences.length(footprints, planned[..at + 1])
+        + preferences.length(footprints, planned[at + 1..])
+    prove (preferences.length(footprints, planned[at + 1..]) == 0) == (at + 1 == planned.size)
     proof fitting_keeps_limits(script.panels, footprints, page.first, page.end, limits)
     proof misplacements_agree(script.panels, footprints, page, limits)
     var filled = fill_page(page.number, script.panels[page.first..page.end], limits)
-    if count is some(asked) { filled.mark_miss(page.number - first_page, total, asked) }
+    if count is some(asked) { filled.mark_miss(first_page, total, asked) }
+    prove panels_on(filled) == script.panels[page.first..page.end]
+    prove is_honest(filled, limits) and marks_its_miss(filled, first_page, total, count)
+    prove is_one_scene(panels_on(filled))
+    prove number_after(filled) == page.number + preferences.width(footprints, page.first)
+    prove misplacements_marked(filled)
+      == layout.misplaced_on(footprints, page.first, page.end, page.number % 2 == 0)
     pages.push(filled)
   }
 
+  prove planned[..planned.size] == planned
+  proof miss_is_a_conflict(pages)
   Book { title: script.title, limits, pages }
 }
 
@@ -99,9 +154,26 @@ fn page_breaks(
 }
 
 // Marks the first panel that's beyond the count, or the last of a story that falls short, if it's
-// on this page. The story takes `total` pages, and `before` of them come before this one.
-fn Page.mark_miss(edit self, before: Int, total: Int, asked: PageCount) {
+// on this page. The story takes `total` pages.
+fn Page.mark_miss(edit self, first_page: Int, total: Int, asked: PageCount) {
+  proved require marks_its_miss(self, first_page, total, none)
+  claim marks_its_miss(self, first_page, total, asked)
+  claim misses_marked(self)
+    == if is_past(self, first_page, asked) or falls_short(self, first_page, total, asked) {
+      1
+    } else {
+      0
+    }
+
+  claim @number == old @number and panels_on(self) == panels_on(old self)
+  claim misplacements_marked(self) == misplacements_marked(old self)
+  claim every limits: Limits {
+    if is_honest(old self, limits) { is_honest(self, limits) }
+  }
+
+  prove misses_marked(self) == 0
   conflict = Conflict.missed_count(Miss { pages: total, asked })
+  before = @number - first_page
   after = before + layout.pages_taken(@panels[0].panel.scale)
   if before <= asked < after {
     @panels[0].conflicts.push(conflict)
@@ -168,10 +240,41 @@ spec fn is_honest(page: Page, limits: Limits) -> Bool {
   }
 }
 
+// A panel is marked exactly when it's the first beyond the count, or the last of a story that falls
+// short. The mark gives the story's true length.
+spec fn marks_its_miss(page: Page, first_page: Int, total: Int, count: PageCount?) -> Bool {
+  every at, placed in page.panels {
+    is_missed = count is some(asked)
+      and ((at == 0 and is_past(page, first_page, asked))
+        or (at == page.panels.size - 1 and falls_short(page, first_page, total, asked)))
+    misses_of(placed) == (if is_missed { 1 } else { 0 }) and every conflict in placed.conflicts {
+      if conflict is :missed_count(miss) { miss.pages == total and count == miss.asked }
+    }
+  }
+}
+
+// The page has the first page number that's beyond the count.
+spec fn is_past(page: Page, first_page: Int, asked: Int) -> Bool {
+  page.number <= first_page + asked < number_after(page)
+}
+
+spec fn falls_short(page: Page, first_page: Int, total: Int, asked: Int) -> Bool {
+  number_after(page) == first_page + total and total < asked
+}
+
+spec fn misses_marked(page: Page) -> Int { page.panels.sum(placed => misses_of(placed)) }
+
+spec fn misses_of(placed: Placed) -> Int {
+  placed.conflicts.count(conflict => conflict is :missed_count(_))
+}
+
 fn fill_page(number: Int, panels: [Panel], limits: Limits) -> Page {
   claim result.number == number and panels_on(result) == panels
   claim is_honest(result, limits)
   claim misplacements_marked(result) == misplacements_among(panels, number)
+  claim every placed in result.panels {
+    every conflict in placed.conflicts { conflict is not :missed_count(_) }
+  }
 
   var placed = List<Placed>()
   for at, panel in panels {
@@ -181,6 +284,10 @@ fn fill_page(number: Int, panels: [Panel], limits: Limits) -> Page {
     ) == misplacements_among(panels[..at], number)
 
     follows_turn = at == 0 and layout.is_left_hand(number)
+    prove misplacements_among(panels[..at + 1], number)
+      == misplacements_among(panels[..at], number)
+        + (if panel.is_reveal and not follows_turn { 1 } else { 0 })
+        + (if panel.scale is :spread and not follows_turn { 1 } else { 0 })
     placed.push(Placed { panel, conflicts: conflicts_of(panel, follows_turn, limits) })
   }
 
@@ -188,6 +295,10 @@ fn fill_page(number: Int, panels: [Panel], limits: Limits) -> Page {
 }
 
 fn conflicts_of(panel: Panel, follows_turn: Bool, limits: Limits) -> List<Conflict> {
+  claim result.count(conflict => conflict is :early_reveal | :split_spread)
+    == (if panel.is_reveal and not follows_turn { 1 } else { 0 })
+      + (if panel.scale is :spread and not follows_turn { 1 } else { 0 })
+
   var conflicts = List<Conflict>()
   if panel.is_reveal and not follows_turn { conflicts.push(:early_reveal) }
   if panel.scale is :spread and not follows_turn { conflicts.push(:split_spread) }
@@ -268,4 +379,12 @@ proof fn reveals_agree(panels: [Panel], footprints: [Footprint]) {
   claim panels.count(panel => panel.is_reveal) == footprints.count(panel => panel.is_reveal)
 
   if panels.size > 0 { reveals_agree(panels[1..], footprints[1..]) }
+}
+
+proof fn miss_is_a_conflict(pages: [Page]) {
+  claim if every page in pages {
+    every placed in page.panels { placed.conflicts.size == 0 }
+  } {
+    pages.sum(page => misses_marked(page)) == 0
+  }
 }
