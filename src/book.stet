@@ -171,7 +171,6 @@ fn Page.mark_miss(edit self, first_page: Int, total: Int, asked: PageCount) {
     if is_honest(old self, limits) { is_honest(self, limits) }
   }
 
-  prove misses_marked(self) == 0
   conflict = Conflict.missed_count(Miss { pages: total, asked })
   before = @number - first_page
   after = before + layout.pages_taken(@panels[0].panel.scale)

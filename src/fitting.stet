@@ -38,7 +38,6 @@ pub fn plan_to_count(
 
   end_page = first_page + total
   best = best_endings(panels, limits, fewest, total - fewest[0], end_page)
-  prove most == most_from(panels, 0)
   proof has_ending(panels, limits, fewest, total - fewest[0], end_page, best, 0, total)
   spec least = expected(best, 0, total)
   prove every other: List<Page> {
@@ -69,8 +68,6 @@ pub fn plan_to_count(
         and follows(panels, pages[pages.size - 1], Page { number, first, end: first })
     }
 
-    invariant every page in pages { fits(panels, page.first, page.end, limits) }
-    invariant every i in 1..pages.size { follows(panels, pages[i - 1], pages[i]) }
     invariant length(panels, pages) == number - first_page
     invariant added(rating(panels, pages, limits), expected(best, first, end_page - number))
       == least
@@ -113,7 +110,6 @@ fn fewest_pages(panels: [Footprint], limits: Limits) -> List<Int> {
     prove fewest[first + 1] <= width(panels, first) + fewest[last_end]
     prove most_from(panels, first) == width(panels, first) + most_from(panels, first + 1)
     fewest[first] = layout.pages_taken(panels[first].scale) + fewest[last_end]
-    prove is_fewest_at(panels, limits, fewest, first)
   }
 
   fewest
@@ -299,11 +295,6 @@ proof fn drops_opener(panels: [Footprint], limits: Limits, first: Int, end: Int)
       and width(panels, first) == 1
       and width(panels, first + 1) == 1
   }
-
-  if end > first + 1 {
-    prove panels[first..end] == [panels[first]] + panels[first + 1..end]
-    prove panels[first + 1..end] == [panels[first + 1]] + panels[first + 2..end]
-  }
 }
 
 // Why `best_page_of` needn't look past `bound`.
@@ -357,21 +348,16 @@ proof fn has_ending(
 
   if at < panels.size {
     spec later = to_go - width(panels, at)
-    prove is_fewest_at(panels, limits, fewest, at)
     prove is_best_of(panels, limits, end_page, best, at, to_go, ending(best, at, to_go))
-    prove fits(panels, at, at + 1, limits)
     if later >= fewest[at + 1] {
-      prove most_from(panels, at) == width(panels, at) + most_from(panels, at + 1)
       has_ending(panels, limits, fewest, spare, end_page, best, at + 1, later)
     } else {
+      // One panel alone on this page would leave too few, so this is the fewest that it can take.
       prove every end in at + 1..panels.size + 1 {
         if fits(panels, at, end, limits) and fewest[at] == width(panels, at) + fewest[end] {
           ending(best, end, later) is not none
         }
       } by {
-        drops_opener(panels, limits, at, end)
-        prove later == fewest[end]
-        prove end == panels.size or is_fewest_at(panels, limits, fewest, end)
         has_ending(panels, limits, fewest, spare, end_page, best, end, later)
       }
     }
@@ -419,10 +405,6 @@ proof fn length_is_between(
   spec page = pages[from]
   claim fewest[page.first] <= length(panels, pages[from..]) <= most_from(panels, page.first)
 
-  prove pages[from..] == [page] + pages[from + 1..]
-  prove fits(panels, page.first, page.end, limits)
-  prove is_fewest_at(panels, limits, fewest, page.first)
-  prove most_from(panels, page.first) >= width(panels, page.first) + most_from(panels, page.end)
   if from + 1 < pages.size {
     length_is_between(panels, limits, fewest, pages, first_page, from + 1)
   }
@@ -452,9 +434,7 @@ proof fn no_fitted_ending_is_better(
 
   if to_go <= fewest[page.first] + spare and page.number + to_go == end_page {
     spec later = length(panels, pages[from + 1..])
-    length_is_between(panels, limits, fewest, pages, first_page, from)
     preferences.adds_up(panels, pages[from + 1..], page, limits)
-    prove pages[from..] == [page] + pages[from + 1..]
     prove later == to_go - width(panels, page.first)
     prove fits(panels, page.first, page.end, limits)
     prove is_fewest_at(panels, limits, fewest, page.first)

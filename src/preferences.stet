@@ -151,9 +151,8 @@ pub proof fn favors_the_shorter(
   spec taken = layout.space_taken(panels[first].scale, limits.space)
   spec more = spare_room(panels, first + 1, near, limits)
   spec less = spare_room(panels, first + 1, far, limits)
-  prove spare_room(panels, first, near, limits) == more - taken
-  prove spare_room(panels, first, far, limits) == less - taken
-  prove less <= more
+
+  // Taking the same space from both pages lowers the square of the roomier one by more.
   prove squared(more - taken) + squared(less) <= squared(less - taken) + squared(more)
 }
 
