@@ -95,6 +95,7 @@ pub fn paginate(
     invariant pages.sum(done => misplacements_marked(done))
       == layout.misplaced(footprints, planned[..at])
 
+    // The pages are numbered as the planner had them.
     invariant pages.size == at
     invariant every i in 0..at {
       pages[i].number == planned[i].number
@@ -113,6 +114,7 @@ pub fn paginate(
       planned[at].number == first_page + preferences.length(footprints, planned[..at])
     }
 
+    // A miss has been marked once the pages pass the count, or end short of it.
     invariant if count is some(asked) {
       is_told = asked < preferences.length(footprints, planned[..at])
         or (0 < at == planned.size and total < asked)
@@ -120,6 +122,8 @@ pub fn paginate(
     }
 
     prove layout.fits(footprints, page.first, page.end, limits)
+
+    // The pages so far and the rest make up the total, so only the last page reaches it.
     prove planned[..at + 1] == planned[..at] + [page]
     prove total
       == preferences.length(footprints, planned[..at + 1])
@@ -129,6 +133,8 @@ pub fn paginate(
     proof misplacements_agree(script.panels, footprints, page, limits)
     var filled = fill_page(page.number, script.panels[page.first..page.end], limits)
     if count is some(asked) { filled.mark_miss(first_page, total, asked) }
+
+    // These keep the proof's search short.
     prove panels_on(filled) == script.panels[page.first..page.end]
     prove is_honest(filled, limits) and marks_its_miss(filled, first_page, total, count)
     prove is_one_scene(panels_on(filled))

@@ -348,7 +348,6 @@ proof fn has_ending(
 
   if at < panels.size {
     spec later = to_go - width(panels, at)
-    prove is_best_of(panels, limits, end_page, best, at, to_go, ending(best, at, to_go))
     if later >= fewest[at + 1] {
       has_ending(panels, limits, fewest, spare, end_page, best, at + 1, later)
     } else {
