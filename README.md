@@ -27,6 +27,7 @@ were, and the other way round.
 | `--space N` | 6 | How many normal panels fill a page |
 | `--words N` | 150 | The most spoken words on a page. A spread may have twice as many |
 | `--first-page N` | 1 | The story's first page. Odd pages are on the right, so 2 starts on the left |
+| `--pages N` | | Make the story take exactly N pages, from 1 to 1,000. A spread counts as two |
 | `--html` | | Write `.html` documents, with real bold and italic in place of asterisks |
 
 Give `-` as the script to read standard input.
@@ -36,6 +37,7 @@ Give `-` as the script to read standard input.
     TITLE: The Door
     // A comment, which nobody else sees.
 
+    SCENE 1: The cellar
     PANEL big
     A cellar door. Any ordinary line is description.
     @MARA (whisper, off): Is **anyone** there? A long balloon
@@ -48,6 +50,10 @@ Give `-` as the script to read standard input.
 
 - **Panels** begin with `PANEL` or `Panel`. Add `big` for half a page, `splash` for a whole one or
   `spread` for two, and `reveal` for a panel that mustn't be seen early.
+- **Scenes** begin with `SCENE`, in capitals, and the rest of the line is free text. The next panel
+  always opens a page, on either side, and only blank lines and comments may come before it. The line
+  is shown at the end of that page's row in the plan, and in the artist's script. Scenes are optional,
+  and `Scene 2` is ordinary text, which gets a warning.
 - **Balloons** begin with `@`. In parentheses goes a type (`speech`, `thought`, `whisper`, `shout`,
   `radio`, `song`, `caption` or `sfx`), and any notes for the letterer. `@CAPTION:` and `@SFX:` need
   no speaker. Leave a blank line between a balloon and any description after it. If that
@@ -58,8 +64,27 @@ Give `-` as the script to read standard input.
 - **A comment** takes a whole line. After other text, `//` is ordinary text, and is lettered.
 - **Spoken words** are those in balloons and captions, but not in sound effects. A sentence without
   spaces is one word, so `--words` hardly limits Chinese, Japanese or Thai.
-- **A `\` at the start of a line** makes it ordinary text, even if it goes on with `Panel` or `@`.
-  It also silences a warning about that line.
+- **A `\` at the start of a line** makes it ordinary text, even if it goes on with `Panel`, `SCENE`
+  or `@`. It also silences a warning about that line.
+
+## Fitting a page count
+
+`--pages` comes before everything that the planner prefers, even the fewest conflicts. The limits
+still hold, every scene still opens a page, and no page is blank. If no page breaks give that many
+pages, you get the nearest count that's possible, and a conflict:
+
+    $ printf 'SCENE 1: Dock\nPANEL\nPANEL\nSCENE 2: Roof\nPANEL\n' | ./pageturn - --pages 4
+    Page  Side   Line  Words  Panels
+       1  right     2      0  [ ]  SCENE 1: Dock
+       2  left      3      0  [ ]
+       3  right     5      0  [ ]!  SCENE 2: Roof
+
+    3 pages, 3 panels, 1 conflict
+    -:5: conflict: the story fills at most 3 pages, but --pages is 4
+
+A story that's too long is marked at its first panel beyond the count. If the count spoils a reveal
+or a spread, a hint says how many pages the story takes without it. The hints to add a panel are
+always those of a run without `--pages`.
 
 ## Conflicts
 
@@ -85,10 +110,18 @@ Proved of the pages, for any panels and limits:
 - Panels that share a page are within both limits, and a splash or a spread shares with nothing. A
   normal panel takes 1 of the space. A big one takes half, rounded down, but at least 2 and at most
   the page.
+- Every scene's first panel opens a page.
+- With `--pages`, the story takes exactly that many if any page breaks allow it, and otherwise the
+  nearest number that any do.
 - A panel is marked as a conflict exactly when it's a reveal or a spread that doesn't open a
-  left-hand page, or has too many words by itself.
-- No other page breaks within the limits have fewer conflicts of reveals and spreads than are marked.
-- Of the page breaks with those same conflicts, none take fewer pages.
+  left-hand page, or has too many words by itself, or is where the count is missed. A missed count
+  is always marked, once, with the story's true length: at the first panel that's wholly or partly
+  beyond the count, or at the last panel of a story that's too short.
+
+Proved of the choice of pages. "Other page breaks" are those that keep the limits and open a page at
+every scene, and with `--pages`, that also take as many pages as the plan does:
+- No other page breaks have fewer conflicts of reveals and spreads than are marked.
+- Of those with the same conflicts, none take fewer pages.
 - No other page breaks are better by the planner's preferences. After the fewest conflicts, those are
   fewer split spreads, later conflicts, fewer pages, and then the least sum of the squares of each
   page's spare room.
@@ -122,15 +155,16 @@ Checked on every run:
   a link just after it.
 
 Only tested, which is where the proofs stop:
-- Reading the script's lines into panels. That includes telling description from dialogue, a
-  balloon's speaker and type, and which asterisks are refused as unclear.
+- Reading the script's lines into panels. That includes finding the scenes, telling description from
+  dialogue, a balloon's speaker and type, and which asterisks are refused as unclear.
 - The wording and layout of the plan, the remarks and the documents. That includes each balloon's
-  label and type, the description, the HTML tags and printing the remarks. Drawn scripts are run
-  through the command, and their plan, conflicts and documents, in text and HTML, are compared with
-  a model.
+  label and type, the description, the scenes' lines, the order of a panel's conflicts, the HTML tags
+  and printing the remarks. Drawn scripts are run through the command, and their plan, conflicts and
+  documents, in text and HTML, are compared with a model.
 - That a tie between plans goes to the one with fuller pages first, which is compared with trying
-  every division of short stories.
-- The documents' file names, the options' defaults and ranges, and where the hints point.
+  every division of short stories, at every count and with none.
+- The documents' file names, the options' defaults and ranges, where the hints point, and the hint
+  about the story without `--pages`.
 - The rest of the warnings: the one for a second paragraph, those for a missing `@` or a misplaced
   heading, emphasis next to a symbol or an accent, the line that each names, and that none is given
   without cause.
