@@ -86,6 +86,9 @@ A story that's too long is marked at its first panel beyond the count. If the co
 or a spread, a hint says how many pages the story takes without it. The hints to add a panel are
 always those of a run without `--pages`.
 
+A book of 500 pages and 2,500 panels takes under a second, at any `--space`. Far more panels on a
+page cost more: 60,000 on 1,000 pages, with `--space 1000`, took about a minute and 4 GB.
+
 ## Conflicts
 
 The planner stretches a scene over another page if that puts a reveal or a spread on the left. When
