@@ -1,4 +1,10 @@
 # Notes
+## Open question
+Should a caption that's wholly between single asterisks, as in `@CAPTION: *Meanwhile...*`, be italic,
+or a note with a footnote mark at each end? By the ticket's words, those are marks, and so are the
+last asterisk of `@MARA: *Run!*` and the first of `@CAPTION: *Keeper* was late.` That would lose or
+refuse their italics, against rule 2, so all three stay italic. For two marks, write `\*` for either.
+
 ## Rules that must always hold
 1. My panels stay in the order I wrote them, and none is lost or repeated.
 2. Each balloon stays with its panel, and keeps its words, its emphasis and its type.
@@ -15,6 +21,8 @@
 10. I get exactly the pages that I ask for whenever any page breaks allow it. Otherwise I'm told, with
     the nearest count that's possible.
 11. Every scene opens a page.
+12. Each footnote mark reaches the letterer as an asterisk, where I typed it.
+13. A footnote mark never changes a word count or my pages.
 
 ## Other rules
 - The fewest conflicts come first, even if that splits a spread. Among plans with equally few, the
@@ -56,10 +64,17 @@
 - A script is UTF-8. An unknown mark, an unclear asterisk, an empty balloon, a control character, a
   soft line break (U+2028 or U+2029) or text before the first panel is an error. Errors are listed
   together, and nothing is written.
-- An asterisk is unclear if it's never closed, doesn't touch the words that it stresses, stands alone
-  in quotes or brackets, or starts emphasis inside a word that doesn't end in that word. It's inside a
-  word if it follows a letter, a digit or one of `!?@#$%^&£€`, so write `**$5 million**`, and not
-  `$**5 million**`. Such emphasis may take in a dash or an ellipsis that ends its word.
+- An asterisk that isn't a footnote mark is unclear if it's never closed, doesn't touch the words that
+  it stresses, stands alone in quotes or brackets, or starts emphasis inside a word that doesn't end
+  in that word. It's inside a word if it follows a letter, a digit or one of `!?@#$%^&£€`, so write
+  `**$5 million**`, and not `$**5 million**`. Such emphasis may take in a dash or an ellipsis that
+  ends its word.
+- A balloon whose asterisks all read as emphasis has no footnote mark, even if it gets a warning.
+- If a caption's one footnote mark could be either its first asterisk or its last, it's the one that
+  leaves no emphasis inside a word, so `*Paris*.*` ends in a mark. If both or neither do, that's an
+  error.
+- An asterisk directly after `\\` or `\*` isn't a footnote mark, since it has a `\` before it or an
+  asterisk beside it.
 - Text that looks like a balloon without its `@` (`NAME:` in capitals, or a known speaker), or like a
   heading (`REVEAL`, `PAGE 3`), gets a warning. A line whose first word is `Scene` or `scene` looks
   like a heading if it has no other letter before its first colon, or before its end if it has none.
