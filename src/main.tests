@@ -187,7 +187,24 @@ test "only SCENE in capitals begins a scene, and Scene gets a warning" with scen
         2 pages, 4 panels, 0 conflicts
 
         """,
-      stderr: "s.txt:11: warning: this looks like a heading, but only a PANEL line is one. "
+      stderr: "s.txt:11: warning: this looks like a heading, but only a PANEL or SCENE line is one. "
+        + "If that's right, begin the line with \\\n",
+    }
+  })
+}
+
+test "the warning for a heading names both kinds" with scenarios {
+  with_tool(() => {
+    write_file("s.txt", "PANEL\nScene 2: The roof\nPANEL\n")
+    expect run_command("s.txt") == CommandResult {
+      stdout: """
+        Page  Side   Line  Words  Panels
+           1  right     1      0  [ ] [ ]
+
+        1 page, 2 panels, 0 conflicts
+
+        """,
+      stderr: "s.txt:2: warning: this looks like a heading, but only a PANEL or SCENE line is one. "
         + "If that's right, begin the line with \\\n",
     }
   })

@@ -8,8 +8,8 @@ import ./syntax
 
 const no_at = `this looks like a balloon, but has no @. If that's right, begin the line with \`
 
-const no_panel =
-  `this looks like a heading, but only a PANEL line is one. If that's right, begin the line with \`
+const no_panel = "this looks like a heading, but only a PANEL or SCENE line is one. "
+  + `If that's right, begin the line with \`
 
 const second_paragraph = "this line is description, so it won't be lettered. "
   + `To continue the balloon, leave no blank line. If it's right, begin the line with \`
