@@ -5,7 +5,7 @@ import unicode
 pub data Span { text: Text, is_bold: Bool = false, is_italic: Bool = false }
 
 pub type Dialogue {
-  pub readonly as_typed: Text,
+  pub readonly as_typed: Text,  // but with a \ before each footnote mark
   pub readonly spans: List<Span>,
   // As in "un**believ**able", which can't be told from a curse such as "m*therf*cker".
   pub readonly has_emphasis_in_word: Bool,

@@ -632,6 +632,21 @@ test "emphasis inside a word gets a warning at the balloon's @" with scenarios {
   })
 }
 
+test "an asterisk that isn't in a footnote mark's place is refused" with scenarios {
+  with_tool(() => {
+    unclosed = "this emphasis is never closed"
+    stray = "asterisks have to touch the words they stress"
+    (balloons, line, message) = each(
+      ("@MARA: *See issue 3.", 2, unclosed),
+      ("@MARA: Not since Paris.*\n@JON: Or Rome. *", 3, stray),
+      ("@MARA: Not since Paris.*\n  Remember?", 2, stray),
+    )
+    write_file("s.txt", "PANEL\n{balloons}\n")
+    expect run_command("s.txt")
+      == refused("s.txt:{line}: error: {message}. For a plain asterisk, write \\*\n")
+  })
+}
+
 test "a balloon's second paragraph stays description, and gets a warning" with scenarios {
   with_tool(() => {
     write_file("s.txt", "PANEL\n@A: One.\n\n  Two and three.\n")

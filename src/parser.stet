@@ -1,6 +1,7 @@
 // Puts a script's lines together into panels.
 import unicode
 import ./dialogue { EmphasisError }
+import ./footnotes
 import ./script { Balloon, Panel, Script }
 import ./syntax { Cue }
 
@@ -142,7 +143,7 @@ fn title_in(prose: Str) -> Str? {
 fn Parser.close_balloon(edit self) {
   OpenBalloon { line, cue, .. } = @open.take() else return
   if cue.text.is_empty() { return @refuse(line, :empty_balloon) }
-  words = dialogue.parse(cue.text) catch error { return @refuse(line, :bad_emphasis(error)) }
+  words = footnotes.parse(cue.text) catch error { return @refuse(line, :bad_emphasis(error)) }
   if @scene is not none { return @refuse(line, :before_scene_panel) }
   edit panel = @script.panels.last() else return @refuse(line, :outside_panel)
   panel.balloons.push(Balloon {

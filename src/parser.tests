@@ -57,6 +57,13 @@ test "a balloon's text may start on the next line, and go on past a comment" {
   expect read.panels.size == 1 and read.panels[0].balloons[0].dialogue.as_typed == "Open the PANEL."
 }
 
+test "a balloon of any type may end its last line with a footnote mark" {
+  read = parse("PANEL\n@A ({each(Kind.all).name}): Not since\n  Paris.*  \n// Issue 3?")
+  expect read.panels[0].balloons[0].dialogue.as_typed == `Not since Paris.\*`
+  expect mistakes_in("PANEL\n@A: Paris.{each("*\n  Remember?", "\n  *")}")
+    == [(2, :bad_emphasis(:stray))]
+}
+
 test "a tab in an indent reaches the next eighth column" {
   tab = each("\t", "   \t", "       \t")
   expect mistakes_in("PANEL\n{" ".repeat(7)}@A: one\n{tab}two") == []
