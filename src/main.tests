@@ -632,6 +632,49 @@ test "emphasis inside a word gets a warning at the balloon's @" with scenarios {
   })
 }
 
+test "both documents show a footnote mark with its backslash" with scenarios {
+  with_tool(() => {
+    write_file("s.txt", "PANEL\n@MARA: Not since Paris.*\n@CAPTION: *See issue 3.\n")
+    expect run_command("s.txt --out out") == CommandResult { stdout: one_panel_plan(6) }
+    for path in document_paths {
+      expect saved(path)
+        .ends_with("    1. MARA: Not since Paris.\\*\n    2. CAPTION: \\*See issue 3.\n")
+    }
+  })
+}
+
+test "HTML shows a footnote mark as a plain asterisk, beside the emphasis" with scenarios {
+  with_tool(() => {
+    write_file(
+      "s.txt",
+      "PANEL\n@MARA: Not since\n  **Paris**.*\n@CAPTION: *See *Keeper* #3. --Ed.\n",
+    )
+    expect run_command("s.txt --html --out o") == CommandResult { stdout: one_panel_plan(7) }
+    for path in ["o/artist-script.html", "o/lettering-list.html"] {
+      expect saved(path).contains("<dd>Not since <b>Paris</b>.*</dd>")
+      expect saved(path).contains("<dd>*See <i>Keeper</i> #3. --Ed.</dd>")
+    }
+  })
+}
+
+test "footnote marks aren't words, and needn't come in pairs" with scenarios {
+  with_tool(() => {
+    write_file(
+      "s.txt",
+      "PANEL\n@IVAN (shout): <Run!>*\n@SFX: KRAK*\nPANEL\n@EDITOR (caption): *Translated from Russian.\n",
+    )
+    expect run_command("s.txt --words 4") == CommandResult {
+      stdout: """
+        Page  Side   Line  Words  Panels
+           1  right     1      4  [ ] [ ]
+
+        1 page, 2 panels, 0 conflicts
+
+        """,
+    }
+  })
+}
+
 test "an asterisk that isn't in a footnote mark's place is refused" with scenarios {
   with_tool(() => {
     unclosed = "this emphasis is never closed"
@@ -639,6 +682,7 @@ test "an asterisk that isn't in a footnote mark's place is refused" with scenari
     (balloons, line, message) = each(
       ("@MARA: *See issue 3.", 2, unclosed),
       ("@MARA: Not since Paris.*\n@JON: Or Rome. *", 3, stray),
+      ("@CAPTION: *See issue 3.\n@JON: Or Rome.**", 3, stray),
       ("@MARA: Not since Paris.*\n  Remember?", 2, stray),
     )
     write_file("s.txt", "PANEL\n{balloons}\n")

@@ -143,7 +143,10 @@ fn title_in(prose: Str) -> Str? {
 fn Parser.close_balloon(edit self) {
   OpenBalloon { line, cue, .. } = @open.take() else return
   if cue.text.is_empty() { return @refuse(line, :empty_balloon) }
-  words = footnotes.parse(cue.text) catch error { return @refuse(line, :bad_emphasis(error)) }
+  words = footnotes.parse(cue.text, is_caption: cue.kind is :caption) catch error {
+    return @refuse(line, :bad_emphasis(error))
+  }
+
   if @scene is not none { return @refuse(line, :before_scene_panel) }
   edit panel = @script.panels.last() else return @refuse(line, :outside_panel)
   panel.balloons.push(Balloon {

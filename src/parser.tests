@@ -64,6 +64,15 @@ test "a balloon of any type may end its last line with a footnote mark" {
     == [(2, :bad_emphasis(:stray))]
 }
 
+test "only a caption may start with a footnote mark" {
+  read = parse("PANEL\n@{each("CAPTION", "EDITOR (caption)")}:{each("", " ", "\n  ")}*See 3.")
+  expect read.panels[0].balloons[0].dialogue.as_typed == `\*See 3.`
+  expect mistakes_in("PANEL\n@CAPTION: See\n  *3.") == [(2, :bad_emphasis(:unclosed))]
+  for kind in Kind.all.filter(kind => kind != :caption) {
+    expect mistakes_in("PANEL\n@A ({kind.name}): *See 3.") == [(2, :bad_emphasis(:unclosed))]
+  }
+}
+
 test "a tab in an indent reaches the next eighth column" {
   tab = each("\t", "   \t", "       \t")
   expect mistakes_in("PANEL\n{" ".repeat(7)}@A: one\n{tab}two") == []
