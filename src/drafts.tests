@@ -26,7 +26,10 @@ table Style      | typed: Str    | html: Str                           | count: 
 data Phrase { word: Word, style: Style, starts_line: Bool }
 type Phrases = List<Phrase> where it.size <= 4
 
-data Speech { kind: Kind, is_named: Bool, has_note: Bool, phrases: Phrases }
+// Only a caption is given a mark at its start.
+type Footnote = unmarked | at_start | at_end
+
+data Speech { kind: Kind, is_named: Bool, has_note: Bool, footnote: Footnote, phrases: Phrases }
 type Speeches = List<Speech> where it.size <= 3
 
 // A panel opens a scene on a 4, so that most can still share a page.
@@ -68,13 +71,22 @@ pub fn typed_out(drafts: Drafts) -> (Text, List<ModelPanel>) {
     for b, speech in draft.speeches {
       var balloon = ModelBalloon { label: label_of(speech), typed: "p{p}b{b}", html: "p{p}b{b}" }
       var words = 1
-      text.add("@{balloon.label}: {balloon.typed}")
+      mark = if speech.footnote is :at_start and speech.kind is :caption { "*" } else { "" }
+      text.add("@{balloon.label}: {mark}{balloon.typed}")
+      balloon.typed.insert(0, mark.replace("*", `\*`))
+      balloon.html.insert(0, mark)
       for phrase in speech.phrases {
         typed = phrase.style.typed.replace("_", phrase.word.typed)
         text.add("{if phrase.starts_line { "\n  " } else { " " }}{typed}")
         balloon.typed.add(" {typed}")
         balloon.html.add(" {phrase.style.html.replace("_", phrase.word.html)}")
         words += phrase.word.count + phrase.style.count
+      }
+
+      if speech.footnote is :at_end {
+        text.add(".*")
+        balloon.typed.add(`.\*`)
+        balloon.html.add(".*")
       }
 
       text.add("\n")

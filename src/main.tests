@@ -819,6 +819,18 @@ test "a drawn script's plan keeps the limits that were asked for, and each confl
   })
 }
 
+test "taking out a drawn script's footnote marks changes nothing that's printed" (
+  drawn: Drafts,
+  asked: Asked,
+) with scenarios {
+  with_tool(() => {
+    marked = drafts.typed_out(drawn).0
+    unmarked = marked.replace(".*\n", ".\n").replace(": *", ": ")
+    command = "- {asked.options()}"
+    expect run_command(command, input: marked) == run_command(command, input: unmarked)
+  })
+}
+
 table Invisible   | typed: Str {
   nothing         | ""
   byte_order_mark | "\u{feff}"

@@ -20,6 +20,13 @@ code=0
 [ "$code" = 1 ]
 grep -qF '600000 spoken words' errors
 
+# A caption as long, with a footnote mark at each end.
+awk 'BEGIN {
+  print "PANEL"; print "@CAPTION: *See"; for (i = 0; i < 300000; i++) print "  *oh* no"; print "  3.*"
+}' > noted.txt
+"$PROGRAM" noted.txt --out out --words 600002 > plan
+grep -q '^    1\. CAPTION: \\\*See \*oh\* no .* no 3\.\\\*$' out/lettering-list.txt
+
 # 200,000 warnings of two kinds, which have to be put in line order.
 awk 'BEGIN { for (i = 0; i < 100000; i++) print "PANEL\n@A: f*c*k\n\n  Two." }' > warned.txt
 "$PROGRAM" warned.txt > plan 2> errors
