@@ -12,6 +12,8 @@ pub type Dialogue {
 }
   // The spans, which HTML shows, have the letters and the emphasis of the text that was typed.
   claim letters_in(@spans) == lettering(@as_typed.chars.remaining(), false, false)
+  // No asterisk is dropped as the start of italics that never end.
+  claim not has_unpaired_asterisk(@as_typed.chars.remaining())
 
 pub table EmphasisError | message: Str {
   unclosed              | `this emphasis is never closed. For a plain asterisk, write \*`
@@ -24,6 +26,7 @@ pub table EmphasisError | message: Str {
 pub fn parse(text: Str) -> Dialogue {
   claim if succeeds { result.as_typed == text }
   claim if not text.chars.remaining().has('*') { succeeds }
+  claim if escapes_each_asterisk(text.chars.remaining()) { succeeds }
 
   // No asterisks go missing from between two letters or digits without a warning.
   claim if succeeds and not result.has_emphasis_in_word {
@@ -40,8 +43,10 @@ pub fn parse(text: Str) -> Dialogue {
         + letters_of(span)
         + lettering(chars[at..], span.is_bold, span.is_italic)
       == lettering(chars, false, false)
-    invariant if not chars.has('*') {
-      not (is_stressed(span) or bold_began_mid_word or italic_began_mid_word)
+    invariant has_unpaired_asterisk(chars) == (span.is_italic != has_unpaired_asterisk(chars[at..]))
+    invariant if escapes_each_asterisk(chars) {
+      chars.get(at) is not some('*')
+        and not (is_stressed(span) or bold_began_mid_word or italic_began_mid_word)
     }
 
     invariant has_emphasis_in_word or every start in 0..at { not splits_word(chars, start) }
@@ -99,10 +104,10 @@ pub fn parse(text: Str) -> Dialogue {
   Dialogue { as_typed: text, spans, has_emphasis_in_word }
 }
 
-spec data Letter { char: Char, is_bold: Bool, is_italic: Bool }
+pub spec data Letter { char: Char, is_bold: Bool, is_italic: Bool }
 
 // What the letterer should see: every character but the marks, in the style that they call for.
-spec fn lettering(typed: [Char], is_bold: Bool, is_italic: Bool) -> [Letter] {
+pub spec fn lettering(typed: [Char], is_bold: Bool, is_italic: Bool) -> [Letter] {
   decreases typed.size
 
   // Whatever the marks do, nothing else is lost, added or moved.
@@ -119,7 +124,28 @@ spec fn lettering(typed: [Char], is_bold: Bool, is_italic: Bool) -> [Letter] {
   }
 }
 
-spec fn letters_in(spans: [Span]) -> [Letter] { spans.flat_map(span => letters_of(span)) }
+// Whether the asterisks that start or end italics are odd in number.
+pub spec fn has_unpaired_asterisk(typed: [Char]) -> Bool {
+  decreases typed.size
+
+  match typed {
+    [] => false
+    ['*', '*', ..] | ['\\', '*' | '\\', ..] => has_unpaired_asterisk(typed[2..])
+    ['*', ..] => not has_unpaired_asterisk(typed[1..])
+    [_, ..] => has_unpaired_asterisk(typed[1..])
+  }
+}
+
+// Whether each asterisk has just one \ before it.
+pub spec fn escapes_each_asterisk(typed: [Char]) -> Bool {
+  every at, char in typed {
+    if char == '*' {
+      typed.get(at - 1) is some('\\') and typed.get(at - 2) is not some('\\')
+    }
+  }
+}
+
+pub spec fn letters_in(spans: [Span]) -> [Letter] { spans.flat_map(span => letters_of(span)) }
 
 spec fn letters_of(span: Span) -> [Letter] {
   span.text.chars.remaining()
@@ -251,6 +277,29 @@ pub spec fn words_in(dialogue: Dialogue) -> Int {
 // A word starts at each letter or digit that's separated from all the earlier ones.
 spec fn word_starts(chars: [Char], end: Int) -> Int {
   range_list(0, end).count(at => is_alphanumeric_at(chars, at) and is_between_words(chars, at))
+}
+
+pub proof fn final_asterisk_is_no_word(chars: [Char]) {
+  claim word_starts(chars + ['*'], chars.size + 1) == word_starts(chars, chars.size)
+}
+
+pub proof fn first_asterisk_is_no_word(chars: [Char], end: Int) {
+  require 0 <= end <= chars.size
+  claim word_starts(['*'] + chars, end + 1) == word_starts(chars, end)
+
+  if end > 0 {
+    spec marked = ['*'] + chars
+    first_asterisk_is_no_word(chars, end - 1)
+    prove every at in 0..end {
+      is_alphanumeric_at(marked, at + 1) == is_alphanumeric_at(chars, at)
+    }
+
+    prove every at in 0..end {
+      is_separator_at(marked, at + 1) == is_separator_at(chars, at)
+    }
+
+    prove is_between_words(marked, end) == is_between_words(chars, end - 1)
+  }
 }
 
 spec fn is_between_words(chars: [Char], at: Int) -> Bool {
