@@ -290,14 +290,8 @@ pub proof fn first_asterisk_is_no_word(chars: [Char], end: Int) {
   if end > 0 {
     spec marked = ['*'] + chars
     first_asterisk_is_no_word(chars, end - 1)
-    prove every at in 0..end {
-      is_alphanumeric_at(marked, at + 1) == is_alphanumeric_at(chars, at)
-    }
 
-    prove every at in 0..end {
-      is_separator_at(marked, at + 1) == is_separator_at(chars, at)
-    }
-
+    // The asterisk only moves each character along by one.
     prove is_between_words(marked, end) == is_between_words(chars, end - 1)
   }
 }

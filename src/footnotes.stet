@@ -107,12 +107,15 @@ pub proof fn marks_add_only_asterisks(
   claim characters_of(noted) == asterisk_if(at_start) + characters_of(bare) + asterisk_if(at_end)
   claim noted.word_count() == bare.word_count()
 
+  // The final mark is added first, and then the one at the start.
   spans_are_lettered(noted.spans)
   spans_are_lettered(bare.spans)
   if at_end { final_mark_is_lettered(words, false, false) }
   spec ending = if at_end { words + ['\\', '*'] } else { words }
   prove chars_of(lettering(ending, false, false)) == characters_of(bare) + asterisk_if(at_end)
   prove if at_start { marked(words, at_start, at_end)[2..] == ending }
+
+  // Neither asterisk starts a word, or joins or separates two.
   spec shown = characters_of(bare) + asterisk_if(at_end)
   dialogue.final_asterisk_is_no_word(characters_of(bare))
   dialogue.first_asterisk_is_no_word(shown, shown.size)
@@ -132,10 +135,7 @@ spec fn chars_of(letters: [Letter]) -> [Char] { letters.map(letter => letter.cha
 proof fn spans_are_lettered(spans: [Span]) {
   claim spans.flat_map(span => span.text.chars.remaining()) == chars_of(dialogue.letters_in(spans))
 
-  if spans.last() is some(last) {
-    spans_are_lettered(spans[..spans.size - 1])
-    prove chars_of(dialogue.letters_in([last])) == last.text.chars.remaining()
-  }
+  if spans.last() is some(last) { spans_are_lettered(spans[..spans.size - 1]) }
 }
 
 proof fn final_mark_is_lettered(words: [Char], is_bold: Bool, is_italic: Bool) {
