@@ -61,6 +61,15 @@ Give `-` as the script to read standard input.
 - **Emphasis** in a balloon is `*italic*`, `**bold**` or `***both***`. Write `\*` for an asterisk,
   since the two in `m*therf*cker` would be read as italic. Emphasis inside a word gets a warning,
   even where you mean it, as in `un**believ**able`.
+- **A footnote mark** is a single asterisk at the very end of any balloon, or the very start of a
+  caption, with no space between it and the text. It's lettered just as `\*` is, and marks needn't
+  come in pairs:
+
+      @MARA: Not since Paris.*
+      @CAPTION: *See *Keeper* #3.
+
+  A mark anywhere else still needs its `\`, and so does a double one. Asterisks that read as emphasis
+  stay emphasis, so `@CAPTION: *Meanwhile...*` is italic.
 - **A comment** takes a whole line. After other text, `//` is ordinary text, and is lettered.
 - **Spoken words** are those in balloons and captions, but not in sound effects. A sentence without
   spaces is one word, so `--words` hardly limits Chinese, Japanese or Thai.
@@ -133,9 +142,15 @@ Proved of the balloons:
 - A panel's spoken words are the words of all its balloons and captions, and nothing else, so never
   its description or its sound effects. A word starts at each letter or digit that a space, a dash or
   an ellipsis separates from the earlier ones.
-- If a balloon's asterisks are accepted, its text keeps every character but the marks, in the bold or
-  italic that they call for. Every asterisk without a `\` counts as a mark. Text without asterisks is
-  never refused for its emphasis.
+- If a balloon's asterisks are accepted, its text keeps every character but those of its emphasis and
+  escapes, in the bold or italic that they call for. Every asterisk counts as emphasis unless it has a
+  `\` or is a footnote mark, and italics are always closed. Text without asterisks is never refused
+  for its emphasis.
+- A footnote mark is only found in its two places, and never in a balloon whose asterisks are all
+  accepted as emphasis. A balloon's only asterisk is always accepted as a mark if it's in one of those
+  places.
+- Each footnote mark that's found becomes `\*` in the balloon's text and a plain asterisk in what HTML
+  is made from, just where it was typed. The balloon has as many words as it would without its marks.
 - If asterisks directly between two visible letters or digits are taken for emphasis, that balloon
   gets a warning.
 - Both documents are made from a list that has every page and panel in order. Under each panel are a
@@ -160,6 +175,8 @@ Checked on every run:
 Only tested, which is where the proofs stop:
 - Reading the script's lines into panels. That includes finding the scenes, telling description from
   dialogue, a balloon's speaker and type, and which asterisks are refused as unclear.
+- Finding the footnote marks in a balloon that has other asterisks too, that a mark gets no warning,
+  and that the plan is the same without the marks.
 - The wording and layout of the plan, the remarks and the documents. That includes each balloon's
   label and type, the description, the scenes' lines, the order of a panel's conflicts, the HTML tags
   and printing the remarks. Drawn scripts are run through the command, and their plan, conflicts and
