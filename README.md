@@ -7,7 +7,8 @@ facing pages. It writes an artist's script and a numbered lettering list.
     ./pageturn examples/keeper.txt --out issue-1
 
 That prints the plan, and writes `artist-script.txt` and `lettering-list.txt` in `issue-1`,
-replacing any earlier ones, but never a script. Without `--out` it only prints the plan.
+replacing any files with those names. It never replaces a script that reads without errors, but a
+draft with a mistake in it isn't safe under those names. Without `--out` it only prints the plan.
 A run never removes the other format's documents, so `--html` leaves any earlier `.txt` ones as they
 were, and the other way round.
 
@@ -115,7 +116,9 @@ read, and 3 if output couldn't be written.
 
 ## What's proved, and what's tested
 
-The proofs cover every input, but only runs that finish, and not one that runs out of memory.
+The proofs begin once the script has been read into panels and balloons, and end before the results
+are turned into the text or HTML that you see. So reading and showing are only tested, for every rule
+below. In between, the proofs cover every input, in any run that finishes and has enough memory.
 
 Proved of the pages, for any panels and limits:
 - Every panel appears once, in order, with its own balloons, and no page is empty or skipped.
@@ -140,30 +143,34 @@ every scene, and with `--pages`, that also take as many pages as the plan does:
 
 Proved of the balloons:
 - A panel's spoken words are the words of all its balloons and captions, and nothing else, so never
-  its description or its sound effects. A word starts at each letter or digit that a space, a dash or
-  an ellipsis separates from the earlier ones.
-- If a balloon's asterisks are accepted, its text keeps every character but those of its emphasis and
-  escapes, in the bold or italic that they call for. Every asterisk counts as emphasis unless it has a
-  `\` or is a footnote mark, and italics are always closed. Text without asterisks is never refused
-  for its emphasis.
-- A footnote mark is only found in its two places, and never in a balloon whose asterisks are all
-  accepted as emphasis. A balloon's only asterisk is always accepted as a mark if it's in one of those
-  places.
-- Each footnote mark that's found becomes `\*` in the balloon's text and a plain asterisk in what HTML
-  is made from, just where it was typed. The balloon has as many words as it would without its marks.
+  its description or its sound effects. Spaces, dashes (`--`, `–`, `—`) and ellipses separate words,
+  and a word needs a letter or a digit.
+- A balloon that's accepted keeps all its text, in the bold or italic that you typed. Only the
+  asterisks of emphasis and the `\` of an escape are taken out.
+- Italics are always closed in a balloon that's accepted. For bold, that's only tested.
+- A balloon without asterisks is never refused for its emphasis.
+- A balloon's only asterisk is a footnote mark if it's at the end, or at a caption's start, as
+  described above. Among other asterisks, finding a mark is only tested.
+- No asterisk anywhere else is taken for a mark. Nor is any in a balloon whose asterisks all read as
+  emphasis, so `@CAPTION: *See issue 3.*` has no marks.
+- A mark that's found stays an asterisk, just where you typed it, and doesn't change the word count.
 - If asterisks directly between two visible letters or digits are taken for emphasis, that balloon
   gets a warning.
-- Both documents are made from a list that has every page and panel in order. Under each panel are a
-  mark for each of its conflicts and the text of its balloons, numbered from 1 on each page.
+
+Proved of the documents:
+- Both are made from a list that has every page and panel in order. Under each panel are a mark for
+  each of its conflicts and the text of its balloons, numbered from 1 on each page.
 
 Proved of the command:
 - It lays out the pages once, from the script that you named and the options that you gave. The
   hints are worked out from the same script and options.
 - It saves nothing but the documents of those pages, and nothing at all for a script that it refuses.
-- If it exits with 0 or 1, other than for `--help`, it has printed the plan of those pages, made a
-  remark at the line of each conflict, given those balloons' warnings, and saved both documents if
-  there's an `--out`. The code is 0 exactly when no panel is marked, so a warning doesn't change it.
-- The warnings are listed in line order.
+- If it exits with 0 or 1, other than for `--help`, it has printed the plan, and saved both documents
+  if there's an `--out`. The code is 0 exactly when no panel has a conflict, so a warning doesn't
+  change it.
+- Such a run also lists each conflict at its panel's line, and the warnings in line order. Printing
+  those lists is only tested. If standard error can't be written, they're lost, and the exit code
+  stays the same.
 - Once the options are accepted, it exits with 2 only if the script can't be read or is refused, or
   a script would be replaced, and with 3 only if a file or the output fails.
 
@@ -172,15 +179,15 @@ Checked on every run:
   errors. It's proved that no save skips this check, but another program could still change a file or
   a link just after it.
 
-Only tested, which is where the proofs stop:
-- Reading the script's lines into panels. That includes finding the scenes, telling description from
-  dialogue, a balloon's speaker and type, and which asterisks are refused as unclear.
-- Finding the footnote marks in a balloon that has other asterisks too, that a mark gets no warning,
-  and that the plan is the same without the marks.
-- The wording and layout of the plan, the remarks and the documents. That includes each balloon's
-  label and type, the description, the scenes' lines, the order of a panel's conflicts, the HTML tags
-  and printing the remarks. Drawn scripts are run through the command, and their plan, conflicts and
-  documents, in text and HTML, are compared with a model.
+Only tested, besides what's named above:
+- Reading the script. That includes finding the panels, their marks and the scenes, telling
+  description from dialogue, joining a balloon's lines, its speaker and type, the line numbers, and
+  which scripts and asterisks are refused.
+- Showing the results. That includes the page numbers, sides, word counts and conflicts as they're
+  printed, and that each balloon, with its label and emphasis, and each line of description reaches
+  the text or the HTML. Random scripts are run through the command, and their plan, conflicts and
+  documents are compared with a model.
+- That a footnote mark gets no warning, and that the plan is the same without the marks.
 - That a tie between plans goes to the one with fuller pages first, which is compared with trying
   every division of short stories, at every count and with none.
 - The documents' file names, the options' defaults and ranges, where the hints point, and the hint
