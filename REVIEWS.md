@@ -39,3 +39,44 @@ No bug found. The cases for the owner, below, are all ones that NOTES.md allows.
 6. **A caption with an italic opening and a mark at its end can be refused,** if punctuation is on
    both sides of the italic's last asterisk. `@CAPTION: *S.H.I.E.L.D.*, Paris.*` gets "this emphasis
    is never closed", though the same text is accepted as speech. Writing the mark as `\*` mends it.
+
+## 2027-01-09, of 8e57c27
+No bug found. This review looked where the one above didn't, and its six cases still stand.
+
+### What was tried, on the built program
+- 3,000 stories of 15 to 110 panels, each without `--pages` and at six counts, against a separate
+  planner. The page breaks agreed, ties included, and so did the plan's numbers, the conflicts' lines
+  and the hint about the count. Following every hint to add a panel but the first always left a
+  conflict.
+- 30,000 scripts of mixed lines, indents and line ends, against a separate reader. About 18,400 were
+  rightly refused, at the right lines. For the rest, the warnings agreed, as did the panels, scenes,
+  description and numbered balloons of all four documents.
+- Every character that a script may hold, in a scene, a speaker, a note, description and a balloon.
+  Each reached the artist's script unchanged, in text and in HTML. Also about 100 odd balloons by hand.
+- Other spellings of the options, file names that aren't UTF-8, a script from a named pipe, closed
+  standard streams, file modes, hard links, and running out of file size or of open files.
+- Large inputs of other shapes, such as 300,000 speakers, notes, errors or conflicts, long runs of
+  accents and a 20 MB line. None took over about 2 s.
+
+### For the owner to decide, worst first
+Neither README.md nor NOTES.md rules these out. Cases 7 to 11 exit with 0, and give no warning.
+
+7. **Description can begin a panel or a scene.** If `Mara, from the same angle as in` wraps onto a
+   line `Panel 3.`, the story gains a panel, and the balloons below move into it. A panel's last line
+   `SCENE OF THE CRIME tape blocks the door.` forces a page break, and leaves its panel for the next page.
+8. **A balloon's next line can be dropped or split off.** Indented under a balloon, `// do not open` is
+   a comment, and is never lettered. `@jon_k at 9:00 tonight.` becomes a balloon for `jon_k at 9`.
+   `PANEL` in the same place is refused as unclear. Should these be too?
+9. **Private text or description can be lettered.** `@MARA: Run. // she did it` sends the comment to
+   the letterer. And under an `@` indented by four spaces, description indented by a tab joins the
+   balloon and counts as spoken, though the two line up in an editor whose tabs are four wide.
+10. **More slips lose a line or a mark,** as in case 3. `Jon: Run.` isn't lettered or warned of unless
+    Jon has an `@` somewhere else. `DOUBLE-PAGE SPREAD` or `Reveal: the killer.` under a `PANEL` line
+    leaves an ordinary panel.
+11. **The HTML gives Hebrew and Arabic no direction.** So a balloon's closing punctuation, and a footnote
+    mark after it, are laid out on the right, where the reader begins. For `@A: שלום!*`, that was
+    checked with FriBidi, and not in a browser. The characters themselves are in the right order.
+12. **With `--pages`, a hint to add a panel may not help.** `PANEL`, `PANEL splash`, `PANEL reveal`
+    with `--pages 3` gets one. Follow it, and the reveal is still a conflict.
+13. **A sound effect can count as speech.** `@SFX 2: KRAK BOOM` and `@DOOR (sfx; loud): KRAK BOOM`
+    each have two spoken words, so they can cost a page or cause a conflict.
