@@ -510,6 +510,35 @@ test "no document replaces a script, even one that's only part of the input" wit
   })
 }
 
+const key = `In balloons: *italic*, **bold**, ***both***. \* is an asterisk, and \\ a backslash.`
+
+test "a draft with a mistake in it is never replaced, and is named" with scenarios {
+  with_tool(() => {
+    draft = "PANEL splsh\nMy only draft.\n"
+    write_file("s.txt", "PANEL\n")
+    write_file("o/lettering-list.txt", draft)
+    expect run_command("s.txt --out o") == refused(
+      "pageturn: a document would replace a file that doesn't begin as one. "
+        + "Choose another --out, or move o/lettering-list.txt\n"
+    )
+    expect saved("o/lettering-list.txt") == draft and read_file("o/artist-script.txt") is none
+  })
+}
+
+test "an earlier document and an empty file are replaced" with scenarios {
+  with_tool(() => {
+    write_file("s.txt", "PANEL\n")
+    write_file(
+      "o/artist-script.txt",
+      "Old: Artist's script\n{key}\n\n\nPAGE 1 (right): 1 panel, 0 words\n{"=".repeat(32)}\n\nPanel 1\n",
+    )
+    write_file("o/lettering-list.txt", "")
+    expect run_command("s.txt --out o") == CommandResult { stdout: one_panel_plan(0) }
+    expect saved("o/artist-script.txt").starts_with("Artist's script\n")
+    expect saved("o/lettering-list.txt").starts_with("Lettering list\n")
+  })
+}
+
 test "earlier documents are replaced, whatever their title looks like" with scenarios {
   with_tool(() => {
     title = each("PANEL", "Panel 1", "SCENE", "TITLE: x", "// x", "@A", `\`)
