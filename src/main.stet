@@ -93,6 +93,9 @@ fn run(options: Options) -> Outcome {
   // A pipe doesn't say where its script came from, so no file that holds one is replaced.
   claim before io.save(path, _, _) { has_found_no_script(path) }
 
+  // Whatever else the writer keeps under a document's name is safe too.
+  claim before io.save(path, _, _) { has_found_nothing_to_lose(path, options.html) }
+
   // Exit codes 0 and 1 mean that the book's plan was printed, its documents were saved and its
   // conflicts were told. It's 0 exactly when the book has none.
   claim if result is :planned | :conflicts {
@@ -201,6 +204,30 @@ spec fn has_found_no_script(path: Path) -> Bool {
   (any io.stat(place) returned found { place == path and found?.kind is not some(:file) })
     or any io.read(place, _) returned contents { place == path and parser.parse(contents) failed _ }
 }
+
+// There was no file at `path`, or it was empty, or it began as a document.
+spec fn has_found_nothing_to_lose(path: Path, is_html: Bool) -> Bool {
+  (any io.stat(place) returned found { place == path and found?.kind is not some(:file) })
+    or any io.read(place, _) returned contents {
+      place == path and (contents.size == 0 or has_document_head(contents, is_html))
+    }
+}
+
+// The lines are written out here, since they're those of the documents that writers already have.
+spec fn has_document_head(contents: [u8], is_html: Bool) -> Bool {
+  (first, some(rest)) = contents.cut('\n') else return false
+  second = rest.cut('\n').0
+  if is_html {
+    is_line(first, "<!doctype html>") and is_line(second, `<meta charset="utf-8">`)
+  } else {
+    is_line(
+      second,
+      `In balloons: *italic*, **bold**, ***both***. \* is an asterisk, and \\ a backslash.`,
+    )
+  }
+}
+
+spec fn is_line(line: [u8], text: [u8]) -> Bool { line == text or line == text + ['\r'] }
 
 spec fn has_saved_both(options: Options, planned: Book) -> Bool {
   every audience in Audience.all {
