@@ -23,6 +23,7 @@ refuse their italics, against rule 2, so all three stay italic. For two marks, w
 11. Every scene opens a page.
 12. Each footnote mark reaches the letterer as an asterisk, where I typed it.
 13. A footnote mark never changes a word count or my pages.
+14. A run never replaces a file that has text and doesn't begin as a document does.
 
 ## Other rules
 - The fewest conflicts come first, even if that splits a spread. Among plans with equally few, the
@@ -89,4 +90,7 @@ refuse their italics, against rule 2, so all three stay italic. For two marks, w
   leave one new and one old.
 - A run never removes the other format's documents.
 - A document never replaces the script that was named, or any file that reads as a script without
-  errors. That exits with 2. An earlier document that can't be read isn't replaced, and exits with 3.
+  errors, even if it begins as a document does. That exits with 2, and only the first file that's in
+  the way is named. An earlier document that can't be read isn't replaced, and exits with 3.
+- A file has to begin as the documents of its own format do, with lines that end in LF or CR LF. One
+  that has only spaces or blank lines isn't empty.

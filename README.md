@@ -6,11 +6,8 @@ facing pages. It writes an artist's script and a numbered lettering list.
     stet build -o pageturn
     ./pageturn examples/keeper.txt --out issue-1
 
-That prints the plan, and writes `artist-script.txt` and `lettering-list.txt` in `issue-1`,
-replacing any files with those names. It never replaces a script that reads without errors, but a
-draft with a mistake in it isn't safe under those names. Without `--out` it only prints the plan.
-A run never removes the other format's documents, so `--html` leaves any earlier `.txt` ones as they
-were, and the other way round.
+That prints the plan, and writes `artist-script.txt` and `lettering-list.txt` in `issue-1`. Without
+`--out` it only prints the plan.
 
     Page  Side    Line  Words  Panels
        1  right      3     16  [big]
@@ -32,6 +29,19 @@ were, and the other way round.
 | `--html` | | Write `.html` documents, with real bold and italic in place of asterisks |
 
 Give `-` as the script to read standard input.
+
+## What a run replaces
+
+A file with a document's name is replaced only if it's empty, or begins as these documents do. In
+text, that's any line and then the whole `In balloons:` line. In HTML, it's `<!doctype html>` and then
+`<meta charset="utf-8">`. Any other file, and any script that reads without errors, stops the run. It
+then writes neither document, prints no plan, names the file and exits with 2.
+
+**A document that you've edited is still replaced,** if it still begins that way, so keep your edits
+under another name.
+
+A run never removes the other format's documents, so `--html` leaves any earlier `.txt` ones as they
+were, and the other way round.
 
 ## Writing a script
 
@@ -112,7 +122,7 @@ A panel that has too many words by itself is a conflict too. The documents are s
 each conflict marked.
 
 The exit code is 0 for a clean plan, 1 for conflicts, 2 for a script or an option that can't be
-read, and 3 if output couldn't be written.
+read or a file that's in the way, and 3 if output couldn't be written.
 
 ## What's proved, and what's tested
 
@@ -172,12 +182,12 @@ Proved of the command:
   those lists is only tested. If standard error can't be written, they're lost, and the exit code
   stays the same.
 - Once the options are accepted, it exits with 2 only if the script can't be read or is refused, or
-  a script would be replaced, and with 3 only if a file or the output fails.
+  a file that mustn't be replaced is in the way, and with 3 only if a file or the output fails.
 
 Checked on every run:
-- That neither document would replace the named script, or any file that reads as a script without
-  errors. It's proved that no save skips this check, but another program could still change a file or
-  a link just after it.
+- That neither document would replace the named script, any file that reads as a script without
+  errors, or any file that has text and doesn't begin as a document does. It's proved that no save
+  skips this check, but another program could still change a file or a link just after it.
 
 Only tested, besides what's named above:
 - Reading the script. That includes finding the panels, their marks and the scenes, telling
@@ -195,4 +205,5 @@ Only tested, besides what's named above:
 - The rest of the warnings: the one for a second paragraph, those for a missing `@` or a misplaced
   heading, emphasis next to a symbol or an accent, the line that each names, and that none is given
   without cause.
+- That the program's own documents begin as a later run expects, and that a file in the way is named.
 - That each document is whole after a kill, a power loss, a failing disk or two runs at once.

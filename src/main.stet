@@ -31,6 +31,12 @@ table Outcome | exit_code: u8 {
   lost_output | 3
 }
 
+// A file that a document mustn't replace.
+table Obstacle | description: Str {
+  script       | "a script"
+  other_text   | "a file that doesn't begin as one"
+}
+
 fn main() -> u8 {
   // The options are those of the command line, and the exit code is the one run's outcome.
   claim run.calls.size <= 1
@@ -121,7 +127,10 @@ fn run(options: Options) -> Outcome {
         or io.Reader.read_all failed _
         or (any io.Reader.read_all returned input { parser.parse(input) failed _ })
         or io.is_same_file returned true
-        or any io.read returned contents { parser.parse(contents) returned _ })
+        or any io.read returned contents {
+          parser.parse(contents) returned _
+            or (contents.size > 0 and not has_document_head(contents, options.html))
+        })
   }
 
   claim if result is :lost_output {
@@ -145,12 +154,12 @@ fn run(options: Options) -> Outcome {
   limits = Limits { space: options.space, words: options.words }
   planned = book.paginate(script, limits, options.first_page, options.pages)
   if options.out is some(folder) {
-    is_in_the_way = would_replace_script(options, folder.path()) catch e {
-      return give_up(:lost_output, e)
-    }
-
-    if is_in_the_way {
-      io.print_error("pageturn: a document would replace a script. Choose another --out")
+    found = first_obstacle(options, folder.path()) catch e { return give_up(:lost_output, e) }
+    if found is some((path, obstacle)) {
+      io.print_error(
+        "pageturn: a document would replace {obstacle.description}. "
+          + "Choose another --out, or move {path.display()}"
+      )
       return :bad_input
     }
 
@@ -252,20 +261,50 @@ fn document_path(options: Options, folder: Path, audience: Audience) -> Path {
   "{folder}/{audience.file_stem}.{extension}"
 }
 
-fn would_replace_script(options: Options, folder: Path) -> Bool {
-  Audience.all.any(audience => {
+fn first_obstacle(options: Options, folder: Path) -> (Path, Obstacle)? {
+  for at, audience in Audience.all {
+    invariant every done in Audience.all[..at] {
+      checked = document_path(options, folder, done)
+      has_found_no_script(checked)
+        and has_found_nothing_to_lose(checked, options.html)
+        and if options.script.path() is some(script) {
+          io.is_same_file(script, checked) returned false
+        }
+    }
+
     path = document_path(options, folder, audience)
-    (options.script.path() is some(script) and io.is_same_file(script, path)) or holds_script(path)
-  })
+    if obstacle_at(options, path) is some(obstacle) { return (path, obstacle) }
+  }
+
+  none
+}
+
+fn obstacle_at(options: Options, path: Path) -> Obstacle? {
+  if options.script.path() is some(script) and io.is_same_file(script, path) { return :script }
+  if io.stat(path)?.kind is not some(:file) { return none }
+  contents = io.read(path)
+  if is_script(contents) { return :script }
+  if contents.is_empty() or begins_as_document(options, contents) { none } else { :other_text }
 }
 
 // An earlier document never passes for one, since its first lines are outside any panel.
-fn holds_script(path: Path) -> Bool {
-  if io.stat(path)?.kind is not some(:file) { return false }
-  contents = io.read(path)
+fn is_script(contents: [u8]) -> Bool {
   _ = parser.parse(contents) catch _ { return false }
   true
 }
+
+// This looks at bytes, since an editor may have changed a document's encoding or its line ends.
+fn begins_as_document(options: Options, contents: [u8]) -> Bool {
+  (first, some(rest)) = contents.cut('\n') else return false
+  second = without_return(rest.cut('\n').0)
+  if options.html {
+    web_page.is_head(without_return(first), second)
+  } else {
+    second == plain_text.key.bytes
+  }
+}
+
+fn without_return(line: [u8]) -> [u8] { line.strip_suffix("\r") else line }
 
 fn save_documents(options: Options, planned: Book, folder: Path) {
   io.make_folders(folder)

@@ -478,11 +478,14 @@ test "a conflict still gets documents, and a mistake leaves the old ones alone" 
   })
 }
 
+fn refused_for_script(path: Str) -> CommandResult {
+  refused("pageturn: a document would replace a script. Choose another --out, or move {path}\n")
+}
+
 test "a document never replaces the script" with scenarios {
   with_tool(() => {
     write_file("lettering-list.txt", story)
-    expect run_command("lettering-list.txt -o .")
-      == refused("pageturn: a document would replace a script. Choose another --out\n")
+    expect run_command("lettering-list.txt -o .") == refused_for_script("./lettering-list.txt")
     expect saved("lettering-list.txt") == story and read_file("artist-script.txt") is none
 
     write_file("artist-script.html", story)
@@ -494,8 +497,7 @@ test "a document never replaces the script" with scenarios {
 test "a document doesn't replace a script that came through standard input" with scenarios {
   with_tool(() => {
     write_file("artist-script.txt", story)
-    expect run_command("- -o .", input: story)
-      == refused("pageturn: a document would replace a script. Choose another --out\n")
+    expect run_command("- -o .", input: story) == refused_for_script("./artist-script.txt")
     expect saved("artist-script.txt") == story
   })
 }
@@ -536,6 +538,53 @@ test "an earlier document and an empty file are replaced" with scenarios {
     expect run_command("s.txt --out o") == CommandResult { stdout: one_panel_plan(0) }
     expect saved("o/artist-script.txt").starts_with("Artist's script\n")
     expect saved("o/lettering-list.txt").starts_with("Lettering list\n")
+  })
+}
+
+const doctype = "<!doctype html>"
+const charset = `<meta charset="utf-8">`
+
+test "a file is replaced just when it's empty or begins as its format's documents do"
+    with scenarios {
+  with_tool(() => {
+    // The last of each is the format whose documents begin that way.
+    (text, format) = each(
+      ("\n{key}", "txt"),
+      ("\u{feff}Mine\r\n{key}\r\nMy edits.\r\n", "txt"),
+      ("{doctype}\n{charset}", "html"),
+      ("{doctype}\r\n{charset}\r\nMy edits.\r\n", "html"),
+      ("\n", ""),
+      ("{key}\n", ""),
+      ("Mine\n\n{key}\n", ""),
+      ("Mine\n{key} Or so.\n", ""),
+      ("Mine\nIn balloons: nothing yet.\n", ""),
+      ("PANEL\n{key}\n", ""),  // It's a script too.
+      ("{doctype}\n<p>Mine\n", ""),
+      ("Mine\n{charset}\n", ""),
+      ("{doctype}\n{charset}<p>Mine\n", ""),
+    )
+    (name, other) = each(("artist-script", "lettering-list"), ("lettering-list", "artist-script"))
+    (option, extension) = each(("", "txt"), ("--html", "html"))
+    path = "out/{name}.{extension}"
+    write_file(path, text)
+    result = run_command("story -o out {option}")
+    if format == extension {
+      expect result == CommandResult { stdout: story_plan } and saved(path).contains("PAGE 1")
+    } else {
+      expect result.exit_code == 2 and result.stdout == "" and result.stderr.ends_with("{path}\n")
+      expect saved(path) == text and read_file("out/{other}.{extension}") is none
+    }
+  })
+}
+
+test "a draft in another encoding is kept, and a document in one is replaced" with scenarios {
+  with_tool(() => {
+    (start, exit_code) = each(("PANEL\n@ZO", 2), ("Mine\n{key}\nZO", 0))
+    var latin_1 = copy start.bytes
+    latin_1.push(0xcb)
+    write_file("out/artist-script.txt", latin_1)
+    expect run_command("story -o out").exit_code == exit_code
+    expect (scenarios.read_file_bytes("out/artist-script.txt") == latin_1) == (exit_code == 2)
   })
 }
 

@@ -2,7 +2,9 @@
 // wrapped, so that a letterer can copy a balloon in one piece.
 import ./documents { Document }
 
-const key = `In balloons: *italic*, **bold**, ***both***. \* is an asterisk, and \\ a backslash.`
+// A document's second line. It's also how a later run knows that the file may be replaced.
+pub const key =
+  `In balloons: *italic*, **bold**, ***both***. \* is an asterisk, and \\ a backslash.`
 
 pub fn render(document: Document) -> Text {
   var text = "{document.title}\n{key}\n"

@@ -18,6 +18,11 @@ pub fn render(document: Document) -> Text {
   page.text()
 }
 
+// Whether these are the two lines that `render` begins with.
+pub fn is_head(first: [u8], second: [u8]) -> Bool {
+  first == "<!doctype html>".bytes and second == `<meta charset="utf-8">`.bytes
+}
+
 fn render_block(block: Block) -> Html {
   match block {
     :page(heading) => "<h2>{heading}</h2>\n"

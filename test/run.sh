@@ -37,6 +37,15 @@ cp "$sample" redirected/artist-script.txt
 expect_exit 2 "$PROGRAM" - --out redirected < redirected/artist-script.txt
 cmp "$sample" redirected/artist-script.txt
 
+# Nor is a draft replaced through a link, though it has a mistake in it.
+mkdir drafted
+echo 'PANEL splsh' > drafted/mine.txt
+ln -s mine.txt drafted/lettering-list.txt
+expect_exit 2 "$PROGRAM" "$sample" --out drafted
+expect_text stderr drafted/lettering-list.txt
+expect_text drafted/mine.txt 'PANEL splsh'
+[ ! -e drafted/artist-script.txt ]
+
 printf 'PANEL reveal\n' > early.txt
 expect_exit 1 "$PROGRAM" early.txt
 expect_text stderr 'early.txt:1: conflict: this reveal opens page 1'
