@@ -210,6 +210,30 @@ test "the warning for a heading names both kinds" with scenarios {
   })
 }
 
+test "a mistyped heading stays description, and gets the warning for a heading" with scenarios {
+  with_tool(() => {
+    lines: List<Text> = [
+      "panel 2, reveal: The door opens.",
+      "Reveal: the killer.",
+      "DOUBLE-PAGE SPREAD",
+      "PAGE TWENTY-TWO",
+      "PAGE 3 (five panels)",
+      "Pages four and five",
+      "(REVEAL)",
+      "Spread across the table are maps.",
+      "Two: a dog and a cat.",
+      `\PAGE TWO`,
+    ]
+    write_file("s.txt", "PANEL\n{lines.join("\n")}\n")
+    warning = "warning: this looks like a heading, but only a PANEL or SCENE line is one. "
+      + "If that's right, begin the line with \\\n"
+    expect run_command("s.txt {each("", "-o out")}") == CommandResult {
+      stdout: one_panel_plan(0),
+      stderr: List.filled_by(7, at => "s.txt:{at + 2}: {warning}").join(""),
+    }
+  })
+}
+
 test "a scene opens a page even if that causes a conflict, which gets a hint" with scenarios {
   with_tool(() => {
     write_file("s.txt", "PANEL\nSCENE 2\nPANEL\nPANEL reveal\n")
