@@ -18,6 +18,75 @@ test "a mark on a line of its own gets a warning" {
     == [Remark { line: 5, message: no_panel }]
 }
 
+fn gets_heading_warning(line: Str) -> Bool {
+  warnings_for(line) == [Remark { line: 5, message: no_panel }]
+}
+
+type Meaning = singular | plural | filler | other
+
+table Term | meaning: Meaning {
+  panel    | :singular
+  page     | :singular
+  big      | :singular
+  splash   | :singular
+  spread   | :singular
+  reveal   | :singular
+  panels   | :plural
+  pages    | :plural
+  double   | :filler
+  full     | :filler
+  twelve   | :filler
+  spreads  | :other
+  hundred  | :other
+  door     | :other
+}
+
+test "every line of three words gets the warning for a heading just when they make one" {
+  (first_gap, second_gap, count) = each(
+    (" ", " and ", 3),
+    ("-", " #2, ", 3),
+    ("2", "\u{a0}—", 3),
+    (" ", ": ", 2),
+    (". ", " 3(", 2),
+    (":", " (", 1),
+    (" (", "): ", 1),
+  )
+  for code in 0..14.pow(3) {
+    terms = List.filled_by(3, at => Term.all[code / 14.pow(at) % 14])
+    label = terms[..count]
+    is_heading = terms.all(term => term.meaning is :singular)
+      or (label.any(term => term.meaning is :singular | :plural)
+        and not label.any(term => term.meaning is :other))
+
+    // The bracket keeps PANEL from being a real heading.
+    line = "[{terms[0].name}{first_gap}{terms[1].name}{second_gap}{terms[2].name}]"
+    for typed in [line, unicode.upper(line), line.replace("p", "P")] {
+      expect (typed, gets_heading_warning(typed)) == (typed, is_heading)
+    }
+
+    expect warnings_for("\\{line}") == []
+  }
+}
+
+test "a heading may spell out any number from one to ninety-nine" {
+  units = ["", "one", "two", "three", "four", "five", "six", "seven", "eight", "nine"]
+  teens = "ten eleven twelve thirteen fourteen fifteen sixteen seventeen eighteen nineteen"
+  tens = "twenty thirty forty fifty sixty seventy eighty ninety"
+  numbers = tens.words().list().flat_map(ten => units.map(unit => "{ten}-{unit}"))
+    + teens.words().map(teen => "{teen}")
+    + units[1..].map(unit => "{unit}")
+  expect numbers.size == 99
+  for number in numbers {
+    expect gets_heading_warning("Page {number}") and warnings_for(number) == []
+  }
+
+  expect warnings_for("Page {each("zero", "one hundred", "first", "twentytwo", "twoé")}") == []
+}
+
+test "the warning for a heading comes in place of any other" {
+  expect gets_heading_warning(each("REVEAL: the killer.", "  Page two", "  PAGE TWO (big): Rain."))
+}
+
 test "a scene's line that isn't in capitals gets the warning for a heading" {
   expect warnings_for(each("Scene 2: The roof", "scene 2", "Scene", "Scene: night", "  scene (2)."))
     == [Remark { line: 5, message: no_panel }]
