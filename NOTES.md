@@ -77,8 +77,13 @@ refuse their italics, against rule 2, so all three stay italic. For two marks, w
 - An asterisk directly after `\\` or `\*` isn't a footnote mark, since it has a `\` before it or an
   asterisk beside it.
 - Text that looks like a balloon without its `@` (`NAME:` in capitals, or a known speaker), or like a
-  heading (`REVEAL`, `PAGE 3`), gets a warning. A line whose first word is `Scene` or `scene` looks
-  like a heading if it has no other letter before its first colon, or before its end if it has none.
+  heading, gets a warning, even in a balloon's later lines. If it looks like both, it's a heading.
+- A line looks like a heading if its words before the first colon or `(` include panel, panels, page,
+  pages, big, splash, spread or reveal, and any others are double, full, and, or English numbers from
+  one to ninety-nine. Case doesn't matter, and whatever isn't a letter separates words.
+- So does a line whose words are all among panel, page, big, splash, spread and reveal, such as
+  `(REVEAL)`. And so does one whose first word is `Scene` or `scene`, if it has no other letter before
+  its first colon, or before its end if it has none.
 - A balloon gets one warning, at the line of its `@`, if any of its emphasis starts inside a word, or
   ends directly before a letter or a digit. An accent or an invisible character in between doesn't
   count. That's where rule 8 stops: `**Mara**'s` gets none, and so nor does `*What the #$*%`.

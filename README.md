@@ -60,7 +60,9 @@ were, and the other way round.
     @CAPTION: She *knew* better.
 
 - **Panels** begin with `PANEL` or `Panel`. Add `big` for half a page, `splash` for a whole one or
-  `spread` for two, and `reveal` for a panel that mustn't be seen early.
+  `spread` for two, and `reveal` for a panel that mustn't be seen early. A line that only looks like
+  a heading, such as `panel 2, reveal: The door opens.`, `DOUBLE-PAGE SPREAD` or `PAGE TWO`, is
+  description, and gets a warning.
 - **Scenes** begin with `SCENE`, in capitals, and the rest of the line is free text. The next panel
   always opens a page, on either side, and only blank lines and comments may come before it. The line
   is shown at the end of that page's row in the plan, and in the artist's script. Scenes are optional,

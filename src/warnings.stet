@@ -101,13 +101,35 @@ fn speakers_in(script: Script) -> Set<Text> {
 }
 
 fn looks_like_heading(prose: Str) -> Bool {
-  words =
-    unicode.split_where(prose, c => not unicode.is_letter(c)).filter(word => not word.is_empty())
+  (label, rest) = unicode.split_prefix_where(prose, c => c is not ':' | '(')
+  words = words_in(label)
+  if words.is_empty() { return has_only_heading_words(rest) }  // as in "(big reveal)"
+  words.all(word => names_heading(word.lower_ascii()) or is_filler(word.lower_ascii()))
+    and words.any(word => names_heading(word.lower_ascii()))
+}
+
+fn has_only_heading_words(text: Str) -> Bool {
+  words = words_in(text)
   not words.is_empty() and words.all(word => is_heading_word(word.lower_ascii()))
 }
 
+fn words_in(text: Str) -> List<Str> {
+  unicode.split_where(text, c => not unicode.is_letter(c)).filter(word => not word.is_empty())
+}
+
+fn names_heading(word: Str) -> Bool { is_heading_word(word) or word is "panels" | "pages" }
+
 fn is_heading_word(word: Str) -> Bool {
   word is "panel" | "page" | "big" | "splash" | "spread" | "reveal"
+}
+
+// A hyphen separates words, so these spell every number up to ninety-nine.
+fn is_filler(word: Str) -> Bool {
+  word is "double" | "full" | "and"
+    or word is "one" | "two" | "three" | "four" | "five" | "six" | "seven" | "eight" | "nine"
+    or word is "ten" | "eleven" | "twelve" | "thirteen" | "fourteen" | "fifteen" | "sixteen"
+    or word is "seventeen" | "eighteen" | "nineteen"
+    or word is "twenty" | "thirty" | "forty" | "fifty" | "sixty" | "seventy" | "eighty" | "ninety"
 }
 
 fn looks_like_scene(prose: Str) -> Bool {
