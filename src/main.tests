@@ -715,6 +715,17 @@ fn one_panel_plan(words: Int) -> Text {
     """
 }
 
+const missing_at =
+  "warning: this looks like a balloon, but has no @. " + "If that's right, begin the line with \\\n"
+
+test "a balloon without its @ gets a warning, though it has two pairs of parentheses"
+    with scenarios {
+  with_tool(() => {
+    expect run_command("-", input: "PANEL\nMARA (O.S.) (CONT'D): Run.\n")
+      == CommandResult { stdout: one_panel_plan(0), stderr: "-:2: {missing_at}" }
+  })
+}
+
 test "emphasis inside a word gets a warning at the balloon's @" with scenarios {
   with_tool(() => {
     (balloons, line, words) = each(
