@@ -13,6 +13,30 @@ test "a balloon without its @ gets a warning" {
   ) == [Remark { line: 5, message: no_at }]
 }
 
+table Aside | typed: Str {
+  spaced    | " (O.S.)"
+  tight     | "(CONT'D)"
+  empty     | "\u{a0}()\t"
+  timed     | " (at 9:05)"
+  nested    | " (to Jon (in French) only)"
+}
+
+test "parentheses after a name never change whether it's warned of" (asides: List<Aside>) {
+  typed = asides.map(aside => aside.typed).join("")
+  for name in ["JON", "GUARD 2", "Zoë", "caption"] {
+    expect warnings_for("{name}{typed}: Run (now).") == [Remark { line: 5, message: no_at }]
+    expect warnings_for("\\{name}{typed}: Run.") == []
+    expect warnings_for("{name}{typed}") == []
+    expect warnings_for("{name}{typed} has a sign{typed}: RUN.") == []
+  }
+
+  expect warnings_for("Two things{typed}: rain and mud.") == []
+}
+
+test "a parenthesis too many in a direction doesn't hide a missing @" {
+  expect warnings_for("JON (off (weak): Run.") == [Remark { line: 5, message: no_at }]
+}
+
 test "a mark on a line of its own gets a warning" {
   expect warnings_for(each("REVEAL", "(big reveal)", "panel 2 spread", "PAGE 3", "Splash"))
     == [Remark { line: 5, message: no_panel }]
