@@ -78,6 +78,8 @@ refuse their italics, against rule 2, so all three stay italic. For two marks, w
   asterisk beside it.
 - Text that looks like a balloon without its `@` (`NAME:` in capitals, or a known speaker), or like a
   heading, gets a warning, even in a balloon's later lines. If it looks like both, it's a heading.
+- For that warning, any number of pairs of parentheses may follow the name, even one inside another.
+  A line with `@` may have only one pair, and more are an error.
 - A line looks like a heading if its words before the first colon or `(` include panel, panels, page,
   pages, big, splash, spread or reveal, and any others are double, full, and, or English numbers from
   one to ninety-nine. Case doesn't matter, and whatever isn't a letter separates words.

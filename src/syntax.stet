@@ -120,13 +120,19 @@ fn read_cue(line: Str) -> Cue {
 }
 
 // Returns the name, what's in parentheses, and the text. The last two may have colons of their own.
-pub fn split_cue(line: Str) -> (Str, Str, Str)? {
-  (name, rest) = unicode.split_prefix_where(line, c => c is not ':' | '(')
-  if rest.strip_prefix(":") is some(text) { return (unicode.trim(name), "", unicode.trim(text)) }
+fn split_cue(line: Str) -> (Str, Str, Str)? {
+  (name, rest) = split_name(line)
+  if rest.strip_prefix(":") is some(text) { return (name, "", unicode.trim(text)) }
 
   (directions, some(after)) = (try rest.strip_prefix("(")).cut(')') else return none
   text = try unicode.trim(after).strip_prefix(":")
-  (unicode.trim(name), directions, unicode.trim(text))
+  (name, directions, unicode.trim(text))
+}
+
+// Returns a speaker's name, and the rest of the line from the colon or parenthesis that ends it.
+pub fn split_name(line: Str) -> (Str, Str) {
+  (name, rest) = unicode.split_prefix_where(line, c => c is not ':' | '(')
+  (unicode.trim(name), rest)
 }
 
 // CAPTION and SFX stand where a speaker's name would.

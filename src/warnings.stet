@@ -138,8 +138,23 @@ fn looks_like_scene(prose: Str) -> Bool {
 }
 
 fn looks_like_balloon(prose: Str, speakers: Set<Text>) -> Bool {
-  (name, _, _) = syntax.split_cue(prose) else return false
+  (name, rest) = syntax.split_name(prose)
+  if not leads_to_colon(rest) { return false }
   is_in_capitals =
     name.chars.any(c => unicode.is_upper(c)) and not name.chars.any(c => unicode.is_lower(c))
   is_in_capitals or speakers.has(unicode.name_key(name))
+}
+
+// Whether only pairs of parentheses come before a colon. The outer ones needn't all be closed.
+fn leads_to_colon(text: Str) -> Bool {
+  var depth = 0, may_be_colon = true
+  for c in text.chars {
+    if c.is_space() { continue }
+    if c == ':' and may_be_colon { return true }
+    if c != '(' and depth == 0 { return false }
+    if c == '(' { depth += 1 } else if c == ')' { depth -= 1 }
+    may_be_colon = c == ')'
+  }
+
+  false
 }
