@@ -726,6 +726,26 @@ test "a balloon without its @ gets a warning, though it has two pairs of parenth
   })
 }
 
+test "a time isn't taken for the colon that a balloon lacks" with scenarios {
+  with_tool(() => {
+    write_file("s.txt", "PANEL\n@MARA Meet me at 3:00.\n")
+    expect run_command("s.txt")
+      == refused("s.txt:2: error: a balloon is written as @NAME: text, or @NAME (type): text\n")
+  })
+}
+
+test "a time gets no warning in description, and is fine in a balloon" with scenarios {
+  with_tool(() => {
+    write_file(
+      "s.txt",
+      "PANEL\nMARA (O.S.) (CONT'D): Run.\nINT. KITCHEN - 9:00 PM\n"
+        + "@GUARD 2: 9:00 sharp,\n\tsir.\n\t@MARA (at 9:05): Too\n\t\tlate.\n",
+    )
+    expect run_command("s.txt")
+      == CommandResult { stdout: one_panel_plan(5), stderr: "s.txt:2: {missing_at}" }
+  })
+}
+
 test "emphasis inside a word gets a warning at the balloon's @" with scenarios {
   with_tool(() => {
     (balloons, line, words) = each(
