@@ -37,6 +37,35 @@ test "a parenthesis too many in a direction doesn't hide a missing @" {
   expect warnings_for("JON (off (weak): Run.") == [Remark { line: 5, message: no_at }]
 }
 
+test "every short line has a speaker just when its first colon isn't inside a number" {
+  pieces = ["B", "0", "9", "٣", " ", ":"]
+  for code in 0..6.pow(5) {
+    middle = List.filled_by(5, at => pieces[code / 6.pow(at) % 6]).join("")
+    line = "A{middle}: Run."
+    (before, some(after)) = line.cut(':') else panic("the line has a colon")
+    has_speaker = not (["0", "9"].any(digit => before.ends_with(digit))
+      and ["0", "9"].any(digit => after.starts_with(digit)))
+
+    expect (line, warnings_for(line).map(it => it.message == no_at))
+      == (line, if has_speaker { [true] } else { [] })
+    if has_speaker {
+      balloon = parser.parse("PANEL\n@{line}").panels[0].balloons[0]
+      expect balloon.speaker == before.trim() and balloon.dialogue.as_typed == after.trim()
+    } else {
+      expect syntax.read_line("@{line}") fails :bad_cue
+    }
+  }
+}
+
+test "a colon after parentheses ends a name, even with digits around them" {
+  expect warnings_for("GUARD 2 (at 9:05):9 sharp.") == [Remark { line: 5, message: no_at }]
+  expect warnings_for("@GUARD 2 (at 9:05):9 sharp.") == []
+}
+
+test "a line with a time still gets the warning for a second paragraph" {
+  expect warnings_for("  AT 9:00 PM") == [Remark { line: 5, message: second_paragraph }]
+}
+
 test "a mark on a line of its own gets a warning" {
   expect warnings_for(each("REVEAL", "(big reveal)", "panel 2 spread", "PAGE 3", "Splash"))
     == [Remark { line: 5, message: no_panel }]
