@@ -80,6 +80,8 @@ refuse their italics, against rule 2, so all three stay italic. For two marks, w
   heading, gets a warning, even in a balloon's later lines. If it looks like both, it's a heading.
 - For that warning, any number of pairs of parentheses may follow the name, even one inside another.
   A line with `@` may have only one pair, and more are an error.
+- Where a name would end at a colon directly between two digits, 0 to 9, a line with `@` is an error,
+  even if another colon follows. A line without one gets no warning for a missing `@`.
 - A line looks like a heading if its words before the first colon or `(` include panel, panels, page,
   pages, big, splash, spread or reveal, and any others are double, full, and, or English numbers from
   one to ninety-nine. Case doesn't matter, and whatever isn't a letter separates words.

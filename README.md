@@ -70,7 +70,10 @@ were, and the other way round.
 - **Balloons** begin with `@`. In parentheses goes a type (`speech`, `thought`, `whisper`, `shout`,
   `radio`, `song`, `caption` or `sfx`), and any notes for the letterer. `@CAPTION:` and `@SFX:` need
   no speaker. Leave a blank line between a balloon and any description after it. If that
-  description is indented further than the `@`, you're warned that it won't be lettered.
+  description is indented further than the `@`, you're warned that it won't be lettered. A colon
+  between two digits never ends a name, so `@MARA Meet me at 3:00.` is an error, and
+  `@GUARD 2: 9:00 sharp.` needs its space.
+- **A forgotten `@`** gets a warning, as in `MARA (O.S.) (CONT'D): Run.`
 - **Emphasis** in a balloon is `*italic*`, `**bold**` or `***both***`. Write `\*` for an asterisk,
   since the two in `m*therf*cker` would be read as italic. Emphasis inside a word gets a warning,
   even where you mean it, as in `un**believ**able`.

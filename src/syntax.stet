@@ -121,7 +121,7 @@ fn read_cue(line: Str) -> Cue {
 
 // Returns the name, what's in parentheses, and the text. The last two may have colons of their own.
 fn split_cue(line: Str) -> (Str, Str, Str)? {
-  (name, rest) = split_name(line)
+  (name, rest) = try split_name(line)
   if rest.strip_prefix(":") is some(text) { return (name, "", unicode.trim(text)) }
 
   (directions, some(after)) = (try rest.strip_prefix("(")).cut(')') else return none
@@ -130,8 +130,10 @@ fn split_cue(line: Str) -> (Str, Str, Str)? {
 }
 
 // Returns a speaker's name, and the rest of the line from the colon or parenthesis that ends it.
-pub fn split_name(line: Str) -> (Str, Str) {
+// There's no name if it would end inside a time, such as 3:00, since its own colon is then missing.
+pub fn split_name(line: Str) -> (Str, Str)? {
   (name, rest) = unicode.split_prefix_where(line, c => c is not ':' | '(')
+  if name.bytes.last() is some('0'..='9') and rest.bytes is [':', '0'..='9', ..] { return none }
   (unicode.trim(name), rest)
 }
 

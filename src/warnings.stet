@@ -138,7 +138,7 @@ fn looks_like_scene(prose: Str) -> Bool {
 }
 
 fn looks_like_balloon(prose: Str, speakers: Set<Text>) -> Bool {
-  (name, rest) = syntax.split_name(prose)
+  (name, rest) = syntax.split_name(prose) else return false
   if not leads_to_colon(rest) { return false }
   is_in_capitals =
     name.chars.any(c => unicode.is_upper(c)) and not name.chars.any(c => unicode.is_lower(c))
