@@ -385,6 +385,56 @@ test "a count that costs a reveal gets a hint of the length without it" with sce
   })
 }
 
+const add_panel = "hint: add a panel just before this one, to make room for a page turn"
+const in_vain = ", though that won't help at this page count"
+
+test "a hint says so if its panel won't help at this page count" with scenarios {
+  with_tool(() => {
+    write_file("s.txt", "PANEL\nPANEL splash\nPANEL reveal\n")
+    expect run_command("s.txt --pages 3") == CommandResult {
+      exit_code: 1,
+      stdout: """
+        Page  Side   Line  Words  Panels
+           1  right     1      0  [ ]
+           2  left      2      0  [splash]
+           3  right     3      0  [reveal]!
+
+        3 pages, 3 panels, 1 conflict
+
+        """,
+      stderr: """
+        s.txt:3: conflict: this reveal opens page 3, a right-hand page, so no page turn hides it
+        s.txt:3: {add_panel}{in_vain}
+
+        """,
+    }
+  })
+}
+
+test "a hint whose panel helps at this page count says no more" with scenarios {
+  with_tool(() => {
+    write_file("s.txt", "PANEL\nPANEL reveal\nPANEL reveal\n")
+    expect run_command("s.txt --pages 4") == CommandResult {
+      exit_code: 1,
+      stdout: """
+        Page  Side   Line  Words  Panels
+           1  right     1      0  [ ]
+           2  left      2      0  [reveal]
+           3  right     3      0  [reveal]!
+
+        3 pages, 3 panels, 2 conflicts
+
+        """,
+      stderr: """
+        s.txt:3: conflict: this reveal opens page 3, a right-hand page, so no page turn hides it
+        s.txt:3: conflict: the story fills at most 3 pages, but --pages is 4
+        s.txt:3: {add_panel}
+
+        """,
+    }
+  })
+}
+
 test "--help gives --pages" with scenarios {
   with_tool(() => { expect run_command("--help").stdout.contains("--pages N") })
 }
