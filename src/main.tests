@@ -1039,6 +1039,17 @@ test "invisible characters in a line's indent don't change what a drawn script m
   })
 }
 
+// The script with a new panel directly above each line that has a hint to add one.
+fn following_hints(drawn: Drafts, result: CommandResult) -> Text {
+  var mended = ""
+  for index, line in drafts.typed_out(drawn).0.lines() {
+    if result.stderr.contains("-:{index + 1}: {add_panel}") { mended.add("PANEL\n") }
+    mended.add("{line}\n")
+  }
+
+  mended
+}
+
 test "adding a panel at each hint clears a drawn script's reveals and spreads" (
   drawn: Drafts,
   options: Asked,
@@ -1046,13 +1057,7 @@ test "adding a panel at each hint clears a drawn script's reveals and spreads" (
   with_tool(() => {
     asked = Asked { ..options, pages: none }  // The hints are for a run without a count.
     (before, _) = run_drafts(drawn, asked)
-    var mended = ""
-    for index, line in drafts.typed_out(drawn).0.lines() {
-      if before.stderr.contains("-:{index + 1}: hint: ") { mended.add("PANEL\n") }
-      mended.add("{line}\n")
-    }
-
-    after = run_command("- {asked.options()}", input: mended)
+    after = run_command("- {asked.options()}", input: following_hints(drawn, before))
     expect after.stderr.lines().all(line => line.contains("spoken words by itself"))
     expect before.stderr.contains(": hint: ")
       == ["reveal", "spread"].any(mark => before.stderr.contains(": conflict: this {mark}"))
@@ -1085,6 +1090,28 @@ test "at every count, a drawn script has the hints of its free plan, after any a
 
       expect hints_told(fitted) == expected + hints_told(free)
       if count == drafts.length(pages) { expect fitted == free }
+    }
+  })
+}
+
+fn conflicts_counted(result: CommandResult) -> Int {
+  words = result.stdout.words().list()
+  words[words.size - 2].to_int() else panic("the plan ends with its count of conflicts")
+}
+
+test "at every count, following a drawn script's hints helps just when they don't say otherwise" (
+  drawn: Drafts,
+  options: Asked,
+) with scenarios {
+  with_tool(() => {
+    for count in 1..=min(2 * drawn.size + 2, 16) {
+      asked = Asked { ..options, pages: count }
+      (before, _) = run_drafts(drawn, asked)
+      after = run_command("- {asked.options()}", input: following_hints(drawn, before))
+      helps = conflicts_counted(after) < conflicts_counted(before)
+      for hint in hints_told(before).filter(hint => hint.contains(add_panel)) {
+        expect hint.ends_with(if helps { add_panel } else { in_vain })
+      }
     }
   })
 }
