@@ -24,6 +24,7 @@ refuse their italics, against rule 2, so all three stay italic. For two marks, w
 12. Each footnote mark reaches the letterer as an asterisk, where I typed it.
 13. A footnote mark never changes a word count or my pages.
 14. A run never replaces a file that has text and doesn't begin as a document does.
+15. Following the hints to add a panel leaves fewer conflicts, or they say that it won't.
 
 ## Other rules
 - The fewest conflicts come first, even if that splits a spread. Among plans with equally few, the
@@ -36,9 +37,10 @@ refuse their italics, against rule 2, so all three stay italic. For two marks, w
 - A missed count is one conflict, after its panel's others. If the story is too long, it's at the
   first panel that lies wholly or partly beyond the count, and if it's too short, at the last panel.
 - If the plan without `--pages` has fewer conflicts of reveals and spreads, the first hint says so, at
-  the first panel's line. The hints to add a panel take no account of `--pages`.
+  the first panel's line. Which lines get a hint to add a panel doesn't depend on `--pages`.
 - Those messages write the story's length as the plan's last line does: "1 page", "1,200 pages".
 - Where a hint points at a scene's first panel, the new panel may go above or below the scene's line.
+  With `--pages`, what the hint says of the count is for a panel below it.
 - The planner never adds a blank page.
 - A script with a conflict still gets its documents, with each conflict marked at its panel.
 - Captions count as spoken words, and sound effects don't.

@@ -108,11 +108,18 @@ pages, you get the nearest count that's possible, and a conflict:
     -:5: conflict: the story fills at most 3 pages, but --pages is 4
 
 A story that's too long is marked at its first panel beyond the count. If the count spoils a reveal
-or a spread, a hint says how many pages the story takes without it. The hints to add a panel are
-always those of a run without `--pages`.
+or a spread, a hint says how many pages the story takes without it.
+
+The hints to add a panel are at the same lines as without `--pages`. The planner tries them all
+together, with a normal, wordless panel directly above each of those lines, and below any scene's
+line. Unless the plan's last line would then count fewer conflicts, of any kind, each of them ends
+", though that won't help at this page count".
 
 A book of 500 pages and 2,500 panels takes under a second, at any `--space`. Far more panels on a
 page cost more: 60,000 on 1,000 pages, with `--space 1000`, took about a minute and 4 GB.
+Trying the hints plans the story a second time, so such a run can take twice as long. If they add so
+many panels that the story doubles, it can be more: with `--pages 1000 --space 1000`, 10,000 reveals
+in a row took 6 s and not 2, and 600 took 1 s and not 0.1.
 
 ## Conflicts
 
@@ -177,8 +184,8 @@ Proved of the documents:
   each of its conflicts and the text of its balloons, numbered from 1 on each page.
 
 Proved of the command:
-- It lays out the pages once, from the script that you named and the options that you gave. The
-  hints are worked out from the same script and options.
+- It lays out the pages that you get once, from the script that you named and the options that you
+  gave. The hints are worked out from those pages, and the same script and options.
 - It saves nothing but the documents of those pages, and nothing at all for a script that it refuses.
 - If it exits with 0 or 1, other than for `--help`, it has printed the plan, and saved both documents
   if there's an `--out`. The code is 0 exactly when no panel has a conflict, so a warning doesn't
@@ -207,6 +214,8 @@ Only tested, besides what's named above:
   every division of short stories, at every count and with none.
 - The documents' file names, the options' defaults and ranges, where the hints point, and the hint
   about the story without `--pages`.
+- That following the hints to add a panel leaves fewer conflicts just when they don't say otherwise.
+  Random scripts are run again with those panels added, at each count and with none.
 - The rest of the warnings: the one for a second paragraph, those for a missing `@` or a misplaced
   heading, emphasis next to a symbol or an accent, the line that each names, and that none is given
   without cause.

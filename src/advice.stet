@@ -4,6 +4,7 @@
 // at one to a page. If that ends on the wrong side, letting any two of them share a page mends it,
 // so they only need another panel if no two can.
 import ./layout { Footprint, Limits, Positive }
+import ./script { Panel, Script }
 
 // Returns the positions of the panels that each need a new one just before them.
 pub fn gaps(panels: [Footprint], limits: Limits, first_page: Positive) -> List<Size> {
@@ -21,6 +22,22 @@ pub fn gaps(panels: [Footprint], limits: Limits, first_page: Positive) -> List<S
   }
 
   found
+}
+
+// The script with a normal, wordless panel before each of these positions, below any scene's line.
+pub fn fill_gaps(script: Script, positions: [Size]) -> Script {
+  gap_set = Set.of(positions)
+  var panels = List<Panel>()
+  for at, panel in script.panels {
+    if gap_set.has(at) {
+      panels.push(Panel { line: panel.line, scene: panel.scene })
+      panels.push(Panel { ..panel, scene: none })
+    } else {
+      panels.push(panel)
+    }
+  }
+
+  Script { title: script.title, panels }
 }
 
 fn can_share(a: Footprint, b: Footprint, limits: Limits) -> Bool {

@@ -44,6 +44,7 @@ pub fn paginate(
     is_honest(page, limits) and keeps_limits(panels_on(page), limits)
   }
 
+  claim result.limits == limits
   claim is_numbered(result.pages, first_page)
   claim every page in result.pages { is_one_scene(panels_on(page)) }
 

@@ -63,31 +63,32 @@ fn run(options: Options) -> Outcome {
   claim if result is :planned { report.conflicts returned [] }
 
   // There's one book, and it's made from this script with these options.
-  claim io.Reader.read_all.calls.size <= 1 and book.paginate.calls.size <= 1
+  claim io.Reader.read_all.calls.size <= 1 and lay_out.calls.size <= 1
   claim before io.Reader.read_all(reader, _) {
     any io.reader_or_stdin(path) returned opened {
       identical(path, options.script.path()) and identical(opened, reader)
     }
   }
 
-  claim before book.paginate(script, limits, first_page, count) {
-    is_script_read(script) and is_as_asked(options, limits, first_page) and count == options.pages
-  }
+  claim before lay_out(given, script) { identical(given, options) and is_script_read(script) }
 
-  claim before report.hints(script, limits, first_page) {
-    is_script_read(script) and is_as_asked(options, limits, first_page)
+  claim before report.hints(script, fitted, first_page, count) {
+    is_script_read(script)
+      and is_as_asked(options, fitted.limits, first_page)
+      and count == options.pages
+      and any lay_out returned planned { planned == fitted }
   }
 
   claim before report.count_hints(script, fitted, first_page) {
     is_script_read(script)
       and first_page == options.first_page
-      and any book.paginate returned planned { planned == fitted }
+      and any lay_out returned planned { planned == fitted }
   }
 
   // Nothing is saved but that book's documents, and never over the script.
   claim never uses files except [files.read, io.make_folders, io.save]
   claim before io.save(path, text, _) {
-    any book.paginate returned planned {
+    any lay_out returned planned {
       any audience in Audience.all { is_document(options, planned, audience, path, text) }
     }
   }
@@ -105,17 +106,17 @@ fn run(options: Options) -> Outcome {
   // Exit codes 0 and 1 mean that the book's plan was printed, its documents were saved and its
   // conflicts were told. It's 0 exactly when the book has none.
   claim if result is :planned | :conflicts {
-    any book.paginate returned planned {
+    any lay_out returned planned {
       io.printed() == report.page_plan(planned).bytes and has_told_conflicts(planned)
     }
   }
 
   claim if result is :planned | :conflicts and options.out is not none {
-    any book.paginate returned planned { has_saved_both(options, planned) }
+    any lay_out returned planned { has_saved_both(options, planned) }
   }
 
   claim if result is :planned | :conflicts {
-    any book.paginate returned planned { (result is :planned) == planned.is_clear() }
+    any lay_out returned planned { (result is :planned) == planned.is_clear() }
   }
 
   claim if result is :planned | :conflicts { has_told_warnings() }
@@ -151,8 +152,7 @@ fn run(options: Options) -> Outcome {
     return :bad_input
   }
 
-  limits = Limits { space: options.space, words: options.words }
-  planned = book.paginate(script, limits, options.first_page, options.pages)
+  planned = lay_out(options, script)
   if options.out is some(folder) {
     found = first_obstacle(options, folder.path()) catch e { return give_up(:lost_output, e) }
     if found is some((path, obstacle)) {
@@ -174,8 +174,21 @@ fn run(options: Options) -> Outcome {
     tell(options, "hint", report.count_hints(script, planned, options.first_page))
   }
 
-  tell(options, "hint", report.hints(script, limits, options.first_page))
+  tell(options, "hint", report.hints(script, planned, options.first_page, options.pages))
   if conflicts.is_empty() { :planned } else { :conflicts }
+}
+
+// The book that the writer gets. The hints may try another, which is never printed or saved.
+fn lay_out(options: Options, script: Script) -> Book {
+  claim any book.paginate(given, limits, first_page, count) returned planned {
+    given == script
+      and is_as_asked(options, limits, first_page)
+      and count == options.pages
+      and planned == result
+  }
+
+  limits = Limits { space: options.space, words: options.words }
+  book.paginate(script, limits, options.first_page, options.pages)
 }
 
 spec fn is_script_read(script: Script) -> Bool {

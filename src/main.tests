@@ -1080,7 +1080,8 @@ test "at every count, a drawn script has the hints of its free plan, after any a
     (free, pages) = run_drafts(drawn, Asked { ..asked, pages: none })
     length = drafts.length(pages).with_noun("page")
     for count in 1..=min(2 * drawn.size + 1, 16) {
-      (fitted, _) = run_drafts(drawn, Asked { ..asked, pages: count })
+      var fitted = run_drafts(drawn, Asked { ..asked, pages: count }).0
+      fitted.stderr = fitted.stderr.replace(in_vain, "")  // The next test is of that ending.
       var expected = List<Text>()
       if misplacements_told(free) < misplacements_told(fitted) {
         expected.push(

@@ -2,7 +2,7 @@
 import unicode
 import ./advice
 import ./book { Book, Page, Placed }
-import ./layout { Limits, Positive }
+import ./layout { PageCount, Positive }
 import ./parser { Mistakes }
 import ./planner
 import ./script { Script }
@@ -99,10 +99,24 @@ pub fn count_hints(script: Script, book: Book, first_page: Positive) -> List<Rem
   [Remark { line: script.panels[0].line, message }]
 }
 
-pub fn hints(script: Script, limits: Limits, first_page: Positive) -> List<Remark> {
+// Says where to add panels. `planned` is the script's book, for this first page and count.
+pub fn hints(
+  script: Script,
+  planned: Book,
+  first_page: Positive,
+  count: PageCount?,
+) -> List<Remark> {
   footprints = script.panels.map(panel => layout.footprint(panel))
-  advice.gaps(footprints, limits, first_page).map(at => Remark {
-    line: script.panels[at].line,
-    message: "add a panel just before this one, to make room for a page turn",
-  })
+  gaps = advice.gaps(footprints, planned.limits, first_page)
+  var message = "add a panel just before this one, to make room for a page turn"
+
+  // The gaps take no account of a count, so the only way to know is to try them.
+  if count is not none and not gaps.is_empty() {
+    mended = book.paginate(advice.fill_gaps(script, gaps), planned.limits, first_page, count)
+    if conflicts(mended).size >= conflicts(planned).size {
+      message.add(", though that won't help at this page count")
+    }
+  }
+
+  gaps.map(at => Remark { line: script.panels[at].line, message })
 }

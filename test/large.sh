@@ -51,3 +51,10 @@ code=0
 "$PROGRAM" long.txt --pages 1000 > plan 2> errors || code=$?
 [ "$code" = 1 ]
 grep -qF 'the story needs at least 16,720 pages, but --pages is 1000' errors
+
+# 100,000 hints, which are all tried against the count.
+awk 'BEGIN { for (i = 0; i < 100000; i++) print "PANEL reveal" }' > hinted.txt
+code=0
+"$PROGRAM" hinted.txt --pages 1000 > plan 2> errors || code=$?
+[ "$code" = 1 ]
+[ "$(grep -c ': hint: add a panel' errors)" = 100000 ]
