@@ -885,6 +885,16 @@ test "a balloon's second paragraph stays description, and gets a warning" with s
   })
 }
 
+test "a line that only a wide tab puts under a balloon is refused" with scenarios {
+  with_tool(() => {
+    write_file("s.txt", "PANEL\n    @MARA: Run.\n\tShe runs off.\n")
+    expect run_command("s.txt") == refused(
+      "s.txt:3: error: whether this line continues the balloon depends on how wide tabs are. "
+        + "Indent it further, or put a blank line above it if it's description\n"
+    )
+  })
+}
+
 test "emphasis of whole words, escapes and plain description get no warning" with scenarios {
   with_tool(() => {
     input = """
