@@ -81,6 +81,41 @@ test "a tab in an indent reaches the next eighth column" {
   expect mistakes_in("PANEL\n{" ".repeat(16)}@A: one\n{tab}\ttwo") == [(3, :unclear_continuation)]
 }
 
+// How far in an editor would show the text after this indent.
+fn shown_at(indent: Str, tab_width: Int) -> Int {
+  var shown = ""
+  for c in indent.chars {
+    shown.push(' ')
+    while c == '\t' and shown.size % tab_width != 0 { shown.push(' ') }
+  }
+
+  shown.size
+}
+
+test "a line joins a balloon just when it's further in with tabs of both four and eight" {
+  pieces = ["", " ", "   ", "\t"]
+  indents =
+    List.filled_by(256, code => List.filled_by(4, at => pieces[code / 4.pow(at) % 4]).join(""))
+  escape = each("", `\`)
+  for above in indents {
+    for below in indents {
+      text = "PANEL\n{above}@A: one\n{below}{escape}two"
+      if [4, 8].all(width => shown_at(below, width) > shown_at(above, width)) {
+        expect parse(text).panels[0].balloons[0].dialogue.as_typed == "one two"
+      } else {
+        told =
+          mistakes_in(text).map(((line, problem)) => (line, problem.message().contains("tabs")))
+        expect (text, told) == (text, [(3, shown_at(below, 8) > shown_at(above, 8))])
+      }
+    }
+  }
+}
+
+test "each line that depends on the width of tabs is a mistake, and its balloon isn't" {
+  text = "PANEL\n    @A:\n\t*one\n// so\n\ttwo*"
+  expect mistakes_in(text).map(((line, _)) => line) == [3, 5]
+}
+
 test "every mistake is reported, with its line" {
   expect mistakes_in("Rain.\n@A: hi\nPANEL\n@A: *oh\nno\n@B:\nPANEL huge\n@A: the\n  PANEL.") == [
     (1, :outside_panel),
