@@ -60,6 +60,8 @@ refuse their italics, against rule 2, so all three stay italic. For two marks, w
 - A line continues a balloon if it's indented further than the `@`, with no blank line between, and
   doesn't begin with `@` or `//`. A tab reaches the next eighth column. Invisible characters in an
   indent, such as a byte order mark or a mark of direction, take no room and are dropped with it.
+- A line that would continue a balloon, but wouldn't if a tab reached the next fourth column, is an
+  error at its own line, even after a `\`.
 - Description keeps its lines, without their indents or the blank ones, and comes before its panel's
   balloons. Its asterisks aren't emphasis.
 - A line that starts with `\*` or `\\` keeps that backslash, since in a balloon it's an escape. So

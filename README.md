@@ -73,6 +73,8 @@ were, and the other way round.
   description is indented further than the `@`, you're warned that it won't be lettered. A colon
   between two digits never ends a name, so `@MARA Meet me at 3:00.` is an error, and
   `@GUARD 2: 9:00 sharp.` needs its space.
+- **Tabs** may be four or eight columns wide in your editor, so a balloon's next line has to be further
+  in than its `@` both ways. One tab under four spaces is an error.
 - **A forgotten `@`** gets a warning, as in `MARA (O.S.) (CONT'D): Run.`
 - **Emphasis** in a balloon is `*italic*`, `**bold**` or `***both***`. Write `\*` for an asterisk,
   since the two in `m*therf*cker` would be read as italic. Emphasis inside a word gets a warning,

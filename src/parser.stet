@@ -16,6 +16,7 @@ pub type Problem =
   | empty_balloon
   | outside_panel
   | unclear_continuation
+  | unclear_tabs
   | heading_in_balloon
   | before_scene_panel
   | empty_scene
@@ -30,6 +31,8 @@ pub fn Problem.message(self) -> Text {
     :outside_panel => "only one TITLE: line and // comments can come before the first PANEL"
     :unclear_continuation =>
       "indent this line to continue the balloon, or put a blank line above it if it's description"
+    :unclear_tabs => "whether this line continues the balloon depends on how wide tabs are. "
+      + "Indent it further, or put a blank line above it if it's description"
     :heading_in_balloon =>
       `put a blank line above this heading, or a \ before it if it continues the balloon`
     :before_scene_panel =>
@@ -39,8 +42,9 @@ pub fn Problem.message(self) -> Text {
   }
 }
 
-// A balloon whose text may go on in the next line.
-data OpenBalloon { line: Int, indent: Int, cue: Cue }
+// A balloon whose text may go on in the next line. Many editors have a tab stop at every fourth
+// column, and show its @ at `narrow_indent`.
+data OpenBalloon { line: Int, indent: Int, narrow_indent: Int, cue: Cue }
 
 // A scene whose first panel is still to come.
 data OpenScene { line: Int, text: Text }
@@ -84,6 +88,7 @@ fn Parser.add_line(edit self, line: Int, text: Str) {
   }
 
   indent = syntax.indent_of(text)
+  narrow_indent = syntax.indent_of(text, tab_width: 4)
   is_under_balloon = @open is some(open) and indent > open.indent
   match read {
     :comment => {}
@@ -104,13 +109,13 @@ fn Parser.add_line(edit self, line: Int, text: Str) {
     }
     :cue(cue) => {
       @close_balloon()
-      @open = OpenBalloon { line, indent, cue }
+      @open = OpenBalloon { line, indent, narrow_indent, cue }
     }
-    :prose(prose) => @add_prose(line, indent, prose)
+    :prose(prose) => @add_prose(line, indent, narrow_indent, prose)
   }
 }
 
-fn Parser.add_prose(edit self, line: Int, indent: Int, prose: Str) {
+fn Parser.add_prose(edit self, line: Int, indent: Int, narrow_indent: Int, prose: Str) {
   if edit @open is some(open) {
     // A guess here would either letter description or leave dialogue unlettered.
     if indent <= open.indent {
@@ -120,6 +125,9 @@ fn Parser.add_prose(edit self, line: Int, indent: Int, prose: Str) {
 
     if not open.cue.text.is_empty() { open.cue.text.push(' ') }
     open.cue.text.add(prose)
+
+    // The balloon keeps the line, so that it isn't also refused as empty or unclosed.
+    if narrow_indent <= open.narrow_indent { @refuse(line, :unclear_tabs) }
   } else if @scene is not none {
     @refuse(line, :before_scene_panel)
   } else if edit @script.panels.last() is some(panel) {

@@ -75,9 +75,10 @@ test "only a caption may start with a footnote mark" {
 
 test "a tab in an indent reaches the next eighth column" {
   tab = each("\t", "   \t", "       \t")
-  expect mistakes_in("PANEL\n{" ".repeat(7)}@A: one\n{tab}two") == []
+  expect mistakes_in("PANEL\n{" ".repeat(7)}@A: one\n{tab}two")
+    == if tab.size > 4 { [] } else { [(3, :unclear_tabs)] }
   expect mistakes_in("PANEL\n{" ".repeat(8)}@A: one\n{tab}two") == [(3, :unclear_continuation)]
-  expect mistakes_in("PANEL\n{" ".repeat(15)}@A: one\n{tab}\ttwo") == []
+  expect mistakes_in("PANEL\n{" ".repeat(15)}@A: one\n{tab}\ttwo") == [(3, :unclear_tabs)]
   expect mistakes_in("PANEL\n{" ".repeat(16)}@A: one\n{tab}\ttwo") == [(3, :unclear_continuation)]
 }
 

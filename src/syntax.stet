@@ -64,12 +64,18 @@ pub fn split_indent(line: Str) -> (Str, Str) {
   unicode.split_prefix_where(line, c => c.is_space() or unicode.is_default_ignorable(c))
 }
 
-// In columns, with a tab stop at every eighth.
-pub fn indent_of(line: Str) -> Int {
+// In columns.
+pub fn indent_of(line: Str, tab_width: Int = 8) -> Int {
   (indent, _) = split_indent(line)
   var columns = 0
   for c in indent.chars {
-    columns += if c == '\t' { 8 - columns % 8 } else if c.is_space() { 1 } else { 0 }
+    columns += if c == '\t' {
+      tab_width - columns % tab_width
+    } else if c.is_space() {
+      1
+    } else {
+      0
+    }
   }
 
   columns
