@@ -1,9 +1,8 @@
 # Notes
 ## Open question
-Should a caption that's wholly between single asterisks, as in `@CAPTION: *Meanwhile...*`, be italic,
-or a note with a footnote mark at each end? By the ticket's words, those are marks, and so are the
-last asterisk of `@MARA: *Run!*` and the first of `@CAPTION: *Keeper* was late.` That would lose or
-refuse their italics, against rule 2, so all three stay italic. For two marks, write `\*` for either.
+Should `@MARA (O.S.) (CONT'D): Run.` be a balloon? Without its `@`, that line gets the warning for a
+missing one. With it, it's an error, since a balloon has one pair of parentheses, and the ticket only
+asked for the warning. Write `@MARA (O.S., CONT'D): Run.`
 
 ## Rules that must always hold
 1. My panels stay in the order I wrote them, and none is lost or repeated.
@@ -74,7 +73,8 @@ refuse their italics, against rule 2, so all three stay italic. For two marks, w
   in that word. It's inside a word if it follows a letter, a digit or one of `!?@#$%^&£€`, so write
   `**$5 million**`, and not `$**5 million**`. Such emphasis may take in a dash or an ellipsis that
   ends its word.
-- A balloon whose asterisks all read as emphasis has no footnote mark, even if it gets a warning.
+- A balloon whose asterisks all read as emphasis has no footnote mark, even if it gets a warning. So
+  `@CAPTION: *Meanwhile...*` and `@MARA: *Run!*` are italic.
 - If a caption's one footnote mark could be either its first asterisk or its last, it's the one that
   leaves no emphasis inside a word, so `*Paris*.*` ends in a mark. If both or neither do, that's an
   error.

@@ -43,6 +43,9 @@ under another name.
 A run never removes the other format's documents, so `--html` leaves any earlier `.txt` ones as they
 were, and the other way round.
 
+Two runs at once into one folder can leave a document from each, and both may exit with 0. Each
+document is whole, but the two may not match, so let one run finish first.
+
 ## Writing a script
 
     TITLE: The Door
@@ -75,7 +78,9 @@ were, and the other way round.
   `@GUARD 2: 9:00 sharp.` needs its space.
 - **Tabs** may be four or eight columns wide in your editor, so a balloon's next line has to be further
   in than its `@` both ways. One tab under four spaces is an error.
-- **A forgotten `@`** gets a warning, as in `MARA (O.S.) (CONT'D): Run.`
+- **A forgotten `@`** gets a warning, as in `MARA (O.S.) (CONT'D): Run.` With the `@`, put those notes
+  in one pair of parentheses. The name has to be in capitals, or be `caption`, `sfx` or a speaker who
+  has an `@` somewhere else. So if Jon has none, `Jon: Run.` is description, with no warning.
 - **Emphasis** in a balloon is `*italic*`, `**bold**` or `***both***`. Write `\*` for an asterisk,
   since the two in `m*therf*cker` would be read as italic. Emphasis inside a word gets a warning,
   even where you mean it, as in `un**believ**able`.
@@ -91,6 +96,8 @@ were, and the other way round.
 - **A comment** takes a whole line. After other text, `//` is ordinary text, and is lettered.
 - **Spoken words** are those in balloons and captions, but not in sound effects. A sentence without
   spaces is one word, so `--words` hardly limits Chinese, Japanese or Thai.
+- **Right-to-left text** keeps its characters in order, but the HTML gives it no direction. So in
+  Hebrew or Arabic, closing punctuation and a footnote mark after it may be shown on the wrong side.
 - **A `\` at the start of a line** makes it ordinary text, even if it goes on with `Panel`, `SCENE`
   or `@`. It also silences a warning about that line.
 

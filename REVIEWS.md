@@ -80,3 +80,8 @@ Neither README.md nor NOTES.md rules these out. Cases 7 to 11 exit with 0, and g
     with `--pages 3` gets one. Follow it, and the reveal is still a conflict.
 13. **A sound effect can count as speech.** `@SFX 2: KRAK BOOM` and `@DOOR (sfx; loud): KRAK BOOM`
     each have two spoken words, so they can cost a page or cause a conflict.
+
+## What the owner decided
+The ticket "Keep my drafts, and tell me when a line is misread" had cases 1, 3 and 12 mended, with the
+tab in case 9 and the headings in case 10. The other cases stay as they are. README.md gives the limits
+in cases 4 and 11, and for `Jon: Run.` in case 10.
