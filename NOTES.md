@@ -1,9 +1,4 @@
 # Notes
-## Open question
-Should `@MARA (O.S.) (CONT'D): Run.` be a balloon? Without its `@`, that line gets the warning for a
-missing one. With it, it's an error, since a balloon has one pair of parentheses, and the ticket only
-asked for the warning. Write `@MARA (O.S., CONT'D): Run.`
-
 ## Rules that must always hold
 1. My panels stay in the order I wrote them, and none is lost or repeated.
 2. Each balloon stays with its panel, and keeps its words, its emphasis and its type.
@@ -83,7 +78,7 @@ asked for the warning. Write `@MARA (O.S., CONT'D): Run.`
 - Text that looks like a balloon without its `@` (`NAME:` in capitals, or a known speaker), or like a
   heading, gets a warning, even in a balloon's later lines. If it looks like both, it's a heading.
 - For that warning, any number of pairs of parentheses may follow the name, even one inside another.
-  A line with `@` may have only one pair, and more are an error.
+  A line with `@` may have only one pair, so `@MARA (O.S.) (CONT'D): Run.` is an error.
 - Where a name would end at a colon directly between two digits, 0 to 9, a line with `@` is an error,
   even if another colon follows. A line without one gets no warning for a missing `@`.
 - A line looks like a heading if its words before the first colon or `(` include panel, panels, page,
