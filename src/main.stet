@@ -37,7 +37,7 @@ table Obstacle | description: Str {
   other_text   | "a file that doesn't begin as one"
 }
 
-fn main() -> u8 {
+pub fn main() -> u8 {
   // The options are those of the command line, and the exit code is the one run's outcome.
   claim run.calls.size <= 1
   claim before run(options) {

@@ -1,36 +1,11 @@
 // These tests run the real main on a simulated machine.
 import tasks
 import server/scenarios { CommandResult, read_file, run_command, write_file }
-import ./drafts { Drafts, ModelPage, ModelPanel }
-
-const story = """
-  TITLE: The Door
-  PANEL big
-  A cellar door.
-  @MARA (whisper, off): Is **anyone** there?
-  @SFX: KREEE
-
-  PANEL
-  @CAPTION: She *knew* better.
-  PANEL spread reveal
-  An ocean, indoors.
-  @JON (shout): ***Run!***
-  PANEL
-  """
-
-const story_plan = """
-  Page  Side    Line  Words  Panels
-     1  right      2      6  [big] [ ]
-   2-3  facing     9      1  [spread reveal]
-     4  left      12      0  [ ]
-
-  4 pages, 4 panels, 0 conflicts
-
-  """
-
-fn with_tool(scene: fn()) {
-  scenarios.run(main, autostart: false, files: [("story", story)], scene)
+import ./command {
+  Asked, document_paths, one_panel_plan, panel_with_words, refused, run_drafts, saved, story,
+  story_plan, with_tool,
 }
+import ./drafts { Drafts }
 
 test "the plan is printed for a file or for standard input" with scenarios {
   with_tool(() => {
@@ -50,8 +25,6 @@ test "each option changes the plan" with scenarios {
     expect run_command("- --first-page 8", input: five).stdout.contains("   8  left ")
   })
 }
-
-fn panel_with_words(count: Size) -> Text { "PANEL\n@A: {"oh ".repeat(count)}\n" }
 
 fn totals_for(input: Str, options: Str = "") -> Text {
   run_command("- {options}", input).stdout.lines().last() else panic("a plan was printed")
@@ -439,8 +412,6 @@ test "--help gives --pages" with scenarios {
   with_tool(() => { expect run_command("--help").stdout.contains("--pages N") })
 }
 
-fn refused(stderr: Str) -> CommandResult { CommandResult { exit_code: 2, stderr } }
-
 test "a script that can't be read exits with 2" with scenarios {
   with_tool(() => {
     expect run_command("nothing") == refused("pageturn: nothing: no such file or folder\n")
@@ -529,8 +500,6 @@ test "each option is accepted at its largest" with scenarios {
     expect totals_for("PANEL reveal\nPANEL", largest) == "1 page, 2 panels, 0 conflicts"
   })
 }
-
-fn saved(path: Str) -> Text { read_file(path) else panic("the file was written") }
 
 test "--out writes both documents, with the same balloon numbers" with scenarios {
   with_tool(() => {
@@ -681,8 +650,6 @@ test "a document that can't be saved exits with 3" with scenarios {
   })
 }
 
-const document_paths: List<Text> = ["out/artist-script.txt", "out/lettering-list.txt"]
-
 test "whatever fails, each document is whole, and exit code 0 means that both are new"
     with scenarios {
   with_tool(() => {
@@ -753,16 +720,6 @@ test "a warning doesn't change the exit code" with scenarios {
     expect result.exit_code == 0
       and result.stderr.starts_with("-:2: warning: this looks like a balloon")
   })
-}
-
-fn one_panel_plan(words: Int) -> Text {
-  """
-    Page  Side   Line  Words  Panels
-       1  right     1      {words}  [ ]
-
-    1 page, 1 panel, 0 conflicts
-
-    """
 }
 
 const missing_at =
@@ -934,27 +891,6 @@ test "warnings, conflicts and hints are all told, however many there are" with s
     expect told.count(": warning: ") == 200 and told.count("spoken words by itself") == 200
     expect told.count(": conflict: this reveal") == 100 and told.count(": hint: ") == 200
   })
-}
-
-type SmallSpace = Int where 1 <= it <= 12
-type FewWords = Int where 1 <= it <= 40
-type FewPages = Int where 1 <= it <= 16
-data Asked { space: SmallSpace, words: FewWords, first_page: Positive, pages: FewPages? }
-
-fn Asked.options(self) -> Text {
-  pages: Text = if @pages is some(count) { "--pages {count}" } else { "" }
-  "--space {@space} --words {@words} --first-page {@first_page} {pages}"
-}
-
-// Runs the command, and takes its page breaks from the count of boxes in each row of its plan.
-fn run_drafts(drawn: Drafts, asked: Asked, more: Str = "") -> (CommandResult, List<ModelPage>) {
-  (input, panels) = drafts.typed_out(drawn)
-  result = run_command("- {asked.options()} {more}", input)
-  sizes = result.stdout.lines().map(row => Int(row.count("["))).filter(size => size > 0)
-  expect sizes.sum() == panels.size
-  var pages = drafts.divided(panels, sizes, asked.first_page)
-  if asked.pages is some(count) { drafts.mark_missed_count(edit pages, count) }
-  (result, pages)
 }
 
 test "a drawn script's documents have all that was typed, as text and as HTML" (
