@@ -118,83 +118,6 @@ test "conflicts are reported with their lines, and exit with 1" with scenarios {
   })
 }
 
-test "only SCENE in capitals begins a scene, and Scene gets a warning" with scenarios {
-  with_tool(() => {
-    write_file(
-      "s.txt",
-      """
-        TITLE: T
-        SCENE 1: The dock
-        PANEL
-        @A: Go now.
-        PANEL
-
-        SCENE 2: The big reveal
-        // night
-
-        PANEL
-        Scene 3: Later
-        \\SCENE of the crime
-        PANEL big
-
-        """,
-    )
-    expect run_command("s.txt") == CommandResult {
-      stdout: """
-        Page  Side   Line  Words  Panels
-           1  right     3      2  [ ] [ ]  SCENE 1: The dock
-           2  left     10      0  [ ] [big]  SCENE 2: The big reveal
-
-        2 pages, 4 panels, 0 conflicts
-
-        """,
-      stderr: "s.txt:11: warning: this looks like a heading, but only a PANEL or SCENE line is one. "
-        + "If that's right, begin the line with \\\n",
-    }
-  })
-}
-
-test "the warning for a heading names both kinds" with scenarios {
-  with_tool(() => {
-    write_file("s.txt", "PANEL\nScene 2: The roof\nPANEL\n")
-    expect run_command("s.txt") == CommandResult {
-      stdout: """
-        Page  Side   Line  Words  Panels
-           1  right     1      0  [ ] [ ]
-
-        1 page, 2 panels, 0 conflicts
-
-        """,
-      stderr: "s.txt:2: warning: this looks like a heading, but only a PANEL or SCENE line is one. "
-        + "If that's right, begin the line with \\\n",
-    }
-  })
-}
-
-test "a mistyped heading stays description, and gets the warning for a heading" with scenarios {
-  with_tool(() => {
-    lines: List<Text> = [
-      "panel 2, reveal: The door opens.",
-      "Reveal: the killer.",
-      "DOUBLE-PAGE SPREAD",
-      "PAGE TWENTY-TWO",
-      "PAGE 3 (five panels)",
-      "Pages four and five",
-      "(REVEAL)",
-      "Spread across the table are maps.",
-      "Two: a dog and a cat.",
-      `\PAGE TWO`,
-    ]
-    write_file("s.txt", "PANEL\n{lines.join("\n")}\n")
-    warning = "warning: this looks like a heading, but only a PANEL or SCENE line is one. "
-      + "If that's right, begin the line with \\\n"
-    expect run_command("s.txt {each("", "-o out")}") == CommandResult {
-      stdout: one_panel_plan(0),
-      stderr: List.filled_by(7, at => "s.txt:{at + 2}: {warning}").join(""),
-    }
-  })
-}
-
 test "a scene opens a page even if that causes a conflict, which gets a hint" with scenarios {
   with_tool(() => {
     write_file("s.txt", "PANEL\nSCENE 2\nPANEL\nPANEL reveal\n")
@@ -425,61 +348,11 @@ test "description that starts with an escape keeps its backslash" with scenarios
   })
 }
 
-test "a warning doesn't change the exit code" with scenarios {
-  with_tool(() => {
-    result = run_command("-", input: "PANEL\nMARA: Hello.")
-    expect result.exit_code == 0
-      and result.stderr.starts_with("-:2: warning: this looks like a balloon")
-  })
-}
-
-const missing_at =
-  "warning: this looks like a balloon, but has no @. " + "If that's right, begin the line with \\\n"
-
-test "a balloon without its @ gets a warning, though it has two pairs of parentheses"
-    with scenarios {
-  with_tool(() => {
-    expect run_command("-", input: "PANEL\nMARA (O.S.) (CONT'D): Run.\n")
-      == CommandResult { stdout: one_panel_plan(0), stderr: "-:2: {missing_at}" }
-  })
-}
-
 test "a time isn't taken for the colon that a balloon lacks" with scenarios {
   with_tool(() => {
     write_file("s.txt", "PANEL\n@MARA Meet me at 3:00.\n")
     expect run_command("s.txt")
       == refused("s.txt:2: error: a balloon is written as @NAME: text, or @NAME (type): text\n")
-  })
-}
-
-test "a time gets no warning in description, and is fine in a balloon" with scenarios {
-  with_tool(() => {
-    write_file(
-      "s.txt",
-      "PANEL\nMARA (O.S.) (CONT'D): Run.\nINT. KITCHEN - 9:00 PM\n"
-        + "@GUARD 2: 9:00 sharp,\n\tsir.\n\t@MARA (at 9:05): Too\n\t\tlate.\n",
-    )
-    expect run_command("s.txt")
-      == CommandResult { stdout: one_panel_plan(5), stderr: "s.txt:2: {missing_at}" }
-  })
-}
-
-test "emphasis inside a word gets a warning at the balloon's @" with scenarios {
-  with_tool(() => {
-    (balloons, line, words) = each(
-      ("@A: You m*therf*cker!", 2, 2),
-      ("@A: Fine.\n@B: That is\n  **un**believable.", 3, 4),
-      ("@A: What the #$*%&*!", 2, 2),
-      ("@A: f*ck-sh*t", 2, 1),
-      ("@SFX: 2*3*4", 2, 0),
-      ("@A: *Oh sh*t, oh sh*t*", 2, 4),
-    )
-    write_file("s.txt", "PANEL\n{balloons}\n")
-    expect run_command("s.txt {each("", "--out o", "--html --out o")}") == CommandResult {
-      stdout: one_panel_plan(words),
-      stderr: "s.txt:{line}: warning: this balloon has emphasis inside a word. "
-        + "For a plain asterisk, write \\*\n",
-    }
   })
 }
 
@@ -542,17 +415,6 @@ test "an asterisk that isn't in a footnote mark's place is refused" with scenari
   })
 }
 
-test "a balloon's second paragraph stays description, and gets a warning" with scenarios {
-  with_tool(() => {
-    write_file("s.txt", "PANEL\n@A: One.\n\n  Two and three.\n")
-    expect run_command("s.txt {each("", "--out o")}") == CommandResult {
-      stdout: one_panel_plan(1),
-      stderr: "s.txt:4: warning: this line is description, so it won't be lettered. "
-        + "To continue the balloon, leave no blank line. If it's right, begin the line with \\\n",
-    }
-  })
-}
-
 test "a line that only a wide tab puts under a balloon is refused" with scenarios {
   with_tool(() => {
     write_file("s.txt", "PANEL\n    @MARA: Run.\n\tShe runs off.\n")
@@ -560,39 +422,6 @@ test "a line that only a wide tab puts under a balloon is refused" with scenario
       "s.txt:3: error: whether this line continues the balloon depends on how wide tabs are. "
         + "Indent it further, or put a blank line above it if it's description\n"
     )
-  })
-}
-
-test "emphasis of whole words, escapes and plain description get no warning" with scenarios {
-  with_tool(() => {
-    input = """
-      PANEL
-      @A: **Mara**'s here (*now*), m\\*therf\\*cker.
-
-        \\She leaves.
-      @B: Bye.
-
-      The door shuts.
-
-      """
-    expect run_command("-", input) == CommandResult { stdout: one_panel_plan(5) }
-  })
-}
-
-test "silencing the warnings changes no page, document, conflict or exit code" with scenarios {
-  with_tool(() => {
-    // The _ is where a \ goes.
-    input = "PANEL {each("", "reveal")}\n@A: un**believ**able\n\n  _Two.\n_JON: Hi.\n_REVEAL\nPANEL"
-    (option, extension) = each(("", "txt"), ("--html", "html"))
-    warned = run_command("- -o warned {option}", input.replace("_", ""))
-    quiet = run_command("- -o quiet {option}", input.replace("_", `\`))
-
-    expect warned.stderr.count(": warning: ") == 4 and quiet.stderr.count(": warning: ") == 1
-    expect warned.stdout == quiet.stdout and warned.exit_code == quiet.exit_code
-    expect warned.stderr.lines()[4..] == quiet.stderr.lines()[1..]
-    for name in ["artist-script", "lettering-list"] {
-      expect saved("warned/{name}.{extension}") == saved("quiet/{name}.{extension}")
-    }
   })
 }
 

@@ -1,5 +1,15 @@
+import server/scenarios { CommandResult, run_command, write_file }
+import ./command { one_panel_plan, saved, with_tool }
 import ./dialogue { Span }
 import ./parser
+
+// Two warnings as the writer sees them. They're written out, and not taken from the code.
+const printed_for_missing_at =
+  "warning: this looks like a balloon, but has no @. If that's right, begin the line with \\\n"
+
+const printed_for_heading =
+  "warning: this looks like a heading, but only a PANEL or SCENE line is one. "
+    + "If that's right, begin the line with \\\n"
 
 // The line that's given is the script's fifth.
 fn warnings_for(line: Str) -> List<Remark> {
@@ -7,10 +17,20 @@ fn warnings_for(line: Str) -> List<Remark> {
   find(text, parser.parse(text))
 }
 
+// A missing @
+
 test "a balloon without its @ gets a warning" {
   expect warnings_for(
     each("JON: Hi.", "ZOË (off): Hi.", "zoë: Hi.", "Caption: Later.", "sfx: krak")
   ) == [Remark { line: 5, message: no_at }]
+}
+
+test "a balloon without its @ gets a warning, though it has two pairs of parentheses"
+    with scenarios {
+  with_tool(() => {
+    expect run_command("-", input: "PANEL\nMARA (O.S.) (CONT'D): Run.\n")
+      == CommandResult { stdout: one_panel_plan(0), stderr: "-:2: {printed_for_missing_at}" }
+  })
 }
 
 table Aside | typed: Str {
@@ -62,13 +82,45 @@ test "a colon after parentheses ends a name, even with digits around them" {
   expect warnings_for("@GUARD 2 (at 9:05):9 sharp.") == []
 }
 
-test "a line with a time still gets the warning for a second paragraph" {
-  expect warnings_for("  AT 9:00 PM") == [Remark { line: 5, message: second_paragraph }]
+test "a time gets no warning in description, and is fine in a balloon" with scenarios {
+  with_tool(() => {
+    write_file(
+      "s.txt",
+      "PANEL\nMARA (O.S.) (CONT'D): Run.\nINT. KITCHEN - 9:00 PM\n"
+        + "@GUARD 2: 9:00 sharp,\n\tsir.\n\t@MARA (at 9:05): Too\n\t\tlate.\n",
+    )
+    expect run_command("s.txt")
+      == CommandResult { stdout: one_panel_plan(5), stderr: "s.txt:2: {printed_for_missing_at}" }
+  })
 }
+
+// Text that looks like a heading
 
 test "a mark on a line of its own gets a warning" {
   expect warnings_for(each("REVEAL", "(big reveal)", "panel 2 spread", "PAGE 3", "Splash"))
     == [Remark { line: 5, message: no_panel }]
+}
+
+test "a mistyped heading stays description, and gets the warning for a heading" with scenarios {
+  with_tool(() => {
+    lines: List<Text> = [
+      "panel 2, reveal: The door opens.",
+      "Reveal: the killer.",
+      "DOUBLE-PAGE SPREAD",
+      "PAGE TWENTY-TWO",
+      "PAGE 3 (five panels)",
+      "Pages four and five",
+      "(REVEAL)",
+      "Spread across the table are maps.",
+      "Two: a dog and a cat.",
+      `\PAGE TWO`,
+    ]
+    write_file("s.txt", "PANEL\n{lines.join("\n")}\n")
+    expect run_command("s.txt {each("", "-o out")}") == CommandResult {
+      stdout: one_panel_plan(0),
+      stderr: List.filled_by(7, at => "s.txt:{at + 2}: {printed_for_heading}").join(""),
+    }
+  })
 }
 
 fn gets_heading_warning(line: Str) -> Bool {
@@ -159,16 +211,76 @@ test "a real scene's line gets no warning, and nor does a sentence about a scene
   expect warnings_for(line) == []
 }
 
-test "ordinary description, comments and escaped lines get none" {
-  line = each(
-    "A big splash.",
-    "Two things: rain and mud.",
-    "9:00",
-    `\NOTE: rain`,
-    "// JON: Hi.",
-    "* * *",
-  )
-  expect warnings_for(line) == []
+test "only SCENE in capitals begins a scene, and Scene gets a warning" with scenarios {
+  with_tool(() => {
+    write_file(
+      "s.txt",
+      """
+        TITLE: T
+        SCENE 1: The dock
+        PANEL
+        @A: Go now.
+        PANEL
+
+        SCENE 2: The big reveal
+        // night
+
+        PANEL
+        Scene 3: Later
+        \\SCENE of the crime
+        PANEL big
+
+        """,
+    )
+    expect run_command("s.txt") == CommandResult {
+      stdout: """
+        Page  Side   Line  Words  Panels
+           1  right     3      2  [ ] [ ]  SCENE 1: The dock
+           2  left     10      0  [ ] [big]  SCENE 2: The big reveal
+
+        2 pages, 4 panels, 0 conflicts
+
+        """,
+      stderr: "s.txt:11: {printed_for_heading}",
+    }
+  })
+}
+
+test "the warning for a heading names both kinds" with scenarios {
+  with_tool(() => {
+    write_file("s.txt", "PANEL\nScene 2: The roof\nPANEL\n")
+    expect run_command("s.txt") == CommandResult {
+      stdout: """
+        Page  Side   Line  Words  Panels
+           1  right     1      0  [ ] [ ]
+
+        1 page, 2 panels, 0 conflicts
+
+        """,
+      stderr: "s.txt:2: {printed_for_heading}",
+    }
+  })
+}
+
+// Emphasis inside a word
+
+test "emphasis inside a word gets a warning at the balloon's @" with scenarios {
+  with_tool(() => {
+    (balloons, line, words) = each(
+      ("@A: You m*therf*cker!", 2, 2),
+      ("@A: Fine.\n@B: That is\n  **un**believable.", 3, 4),
+      ("@A: What the #$*%&*!", 2, 2),
+      ("@A: f*ck-sh*t", 2, 1),
+      ("@SFX: 2*3*4", 2, 0),
+      ("@A: *Oh sh*t, oh sh*t*", 2, 4),
+    )
+    write_file("s.txt", "PANEL\n{balloons}\n")
+    expect run_command("s.txt {each("", "--out o", "--html --out o")}") == CommandResult {
+      stdout: one_panel_plan(words),
+      stderr: "s.txt:{line}: warning: this balloon has emphasis inside a word. "
+        + "For a plain asterisk, write \\*\n",
+    }
+  })
 }
 
 // Looks at what HTML will show, and not at the asterisks that were typed.
@@ -212,6 +324,78 @@ test "an accent or an invisible character doesn't hide the rest of a word from t
   attached = each("\u{301}", "ा", "\u{ad}", "\u{200c}")
   expect warnings_for("@A: **un**{attached}believable").size == 1
   expect warnings_for("@A: **un**{attached} believable") == []
+}
+
+// A balloon's second paragraph
+
+test "a balloon's second paragraph stays description, and gets a warning" with scenarios {
+  with_tool(() => {
+    write_file("s.txt", "PANEL\n@A: One.\n\n  Two and three.\n")
+    expect run_command("s.txt {each("", "--out o")}") == CommandResult {
+      stdout: one_panel_plan(1),
+      stderr: "s.txt:4: warning: this line is description, so it won't be lettered. "
+        + "To continue the balloon, leave no blank line. If it's right, begin the line with \\\n",
+    }
+  })
+}
+
+test "a line with a time still gets the warning for a second paragraph" {
+  expect warnings_for("  AT 9:00 PM") == [Remark { line: 5, message: second_paragraph }]
+}
+
+// All the kinds together
+
+test "ordinary description, comments and escaped lines get none" {
+  line = each(
+    "A big splash.",
+    "Two things: rain and mud.",
+    "9:00",
+    `\NOTE: rain`,
+    "// JON: Hi.",
+    "* * *",
+  )
+  expect warnings_for(line) == []
+}
+
+test "emphasis of whole words, escapes and plain description get no warning" with scenarios {
+  with_tool(() => {
+    input = """
+      PANEL
+      @A: **Mara**'s here (*now*), m\\*therf\\*cker.
+
+        \\She leaves.
+      @B: Bye.
+
+      The door shuts.
+
+      """
+    expect run_command("-", input) == CommandResult { stdout: one_panel_plan(5) }
+  })
+}
+
+test "a warning doesn't change the exit code" with scenarios {
+  with_tool(() => {
+    result = run_command("-", input: "PANEL\nMARA: Hello.")
+    expect result.exit_code == 0
+      and result.stderr.starts_with("-:2: warning: this looks like a balloon")
+  })
+}
+
+test "silencing the warnings changes no page, document, conflict or exit code" with scenarios {
+  with_tool(() => {
+    // The _ is where a \ goes.
+    input = "PANEL {each("", "reveal")}\n@A: un**believ**able\n\n  _Two.\n_JON: Hi.\n_REVEAL\nPANEL"
+    (option, extension) = each(("", "txt"), ("--html", "html"))
+    warned = run_command("- -o warned {option}", input.replace("_", ""))
+    quiet = run_command("- -o quiet {option}", input.replace("_", `\`))
+
+    expect warned.stderr.count(": warning: ") == 4 and quiet.stderr.count(": warning: ") == 1
+    expect warned.stdout == quiet.stdout and warned.exit_code == quiet.exit_code
+    expect warned.stderr.lines()[4..] == quiet.stderr.lines()[1..]
+    for name in ["artist-script", "lettering-list"] {
+      expect saved("warned/{name}.{extension}") == saved("quiet/{name}.{extension}")
+    }
+  })
 }
 
 type Role = gap | heading | cue | prose
