@@ -1,3 +1,7 @@
+import server/scenarios { CommandResult, run_command, write_file }
+import ./command { Asked, document_paths, one_panel_plan, refused, saved, with_tool }
+import ./drafts { Drafts }
+
 fn in_any(text: Str) -> Dialogue { parse(text, is_caption: each(false, true)) }
 fn in_caption(text: Str) -> Dialogue { parse(text, is_caption: true) }
 
@@ -55,4 +59,75 @@ test "a caption's mistake is the same with a mark or italics before it" {
   expect in_caption("{start} *Keeper #3.") fails :unclosed
   expect in_caption("{start} 5 * 3") fails :stray
   expect in_caption("{start} f**k this s**t") fails :mid_word
+}
+
+test "an asterisk that isn't in a footnote mark's place is refused" with scenarios {
+  with_tool(() => {
+    unclosed = "this emphasis is never closed"
+    stray = "asterisks have to touch the words they stress"
+    (balloons, line, message) = each(
+      ("@MARA: *See issue 3.", 2, unclosed),
+      ("@MARA: Not since Paris.*\n@JON: Or Rome. *", 3, stray),
+      ("@CAPTION: *See issue 3.\n@JON: Or Rome.**", 3, stray),
+      ("@MARA: Not since Paris.*\n  Remember?", 2, stray),
+    )
+    write_file("s.txt", "PANEL\n{balloons}\n")
+    expect run_command("s.txt")
+      == refused("s.txt:{line}: error: {message}. For a plain asterisk, write \\*\n")
+  })
+}
+
+test "both documents show a footnote mark with its backslash" with scenarios {
+  with_tool(() => {
+    write_file("s.txt", "PANEL\n@MARA: Not since Paris.*\n@CAPTION: *See issue 3.\n")
+    expect run_command("s.txt --out out") == CommandResult { stdout: one_panel_plan(6) }
+    for path in document_paths {
+      expect saved(path)
+        .ends_with("    1. MARA: Not since Paris.\\*\n    2. CAPTION: \\*See issue 3.\n")
+    }
+  })
+}
+
+test "HTML shows a footnote mark as a plain asterisk, beside the emphasis" with scenarios {
+  with_tool(() => {
+    write_file(
+      "s.txt",
+      "PANEL\n@MARA: Not since\n  **Paris**.*\n@CAPTION: *See *Keeper* #3. --Ed.\n",
+    )
+    expect run_command("s.txt --html --out o") == CommandResult { stdout: one_panel_plan(7) }
+    for path in ["o/artist-script.html", "o/lettering-list.html"] {
+      expect saved(path).contains("<dd>Not since <b>Paris</b>.*</dd>")
+      expect saved(path).contains("<dd>*See <i>Keeper</i> #3. --Ed.</dd>")
+    }
+  })
+}
+
+test "footnote marks aren't words, and needn't come in pairs" with scenarios {
+  with_tool(() => {
+    write_file(
+      "s.txt",
+      "PANEL\n@IVAN (shout): <Run!>*\n@SFX: KRAK*\nPANEL\n@EDITOR (caption): *Translated from Russian.\n",
+    )
+    expect run_command("s.txt --words 4") == CommandResult {
+      stdout: """
+        Page  Side   Line  Words  Panels
+           1  right     1      4  [ ] [ ]
+
+        1 page, 2 panels, 0 conflicts
+
+        """,
+    }
+  })
+}
+
+test "taking out a drawn script's footnote marks changes nothing that's printed" (
+  drawn: Drafts,
+  asked: Asked,
+) with scenarios {
+  with_tool(() => {
+    marked = drafts.typed_out(drawn).0
+    unmarked = marked.replace(".*\n", ".\n").replace(": *", ": ")
+    command = "- {asked.options()}"
+    expect run_command(command, input: marked) == run_command(command, input: unmarked)
+  })
 }

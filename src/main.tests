@@ -1,8 +1,7 @@
 // These tests run the real main on a simulated machine.
 import server/scenarios { CommandResult, run_command, write_file }
 import ./command {
-  Asked, document_paths, one_panel_plan, panel_with_words, refused, run_drafts, saved, story,
-  story_plan, with_tool,
+  Asked, document_paths, panel_with_words, refused, run_drafts, saved, story, story_plan, with_tool,
 }
 import ./drafts { Drafts }
 
@@ -267,53 +266,6 @@ test "a script that can't be read exits with 2" with scenarios {
   })
 }
 
-test "each kind of mistake is explained at its line" with scenarios {
-  with_tool(() => {
-    input = """
-      Rain.
-      PANEL revael
-      @A hello
-      @A (shout, song): la
-      a\u{7}
-      @A: *oh
-      @A: 5 * 3
-      @A: f**k this s**t
-      no
-      @A: the
-        PANEL.
-      a\u{2028}b
-      """
-    expect run_command("-", input) == refused("""
-      -:1: error: only one TITLE: line and // comments can come before the first PANEL
-      -:2: error: "revael" isn't big, splash, spread or reveal. Description goes on the next line, after a \\ if it begins with "Panel"
-      -:3: error: a balloon is written as @NAME: text, or @NAME (type): text
-      -:4: error: a balloon can have only one type
-      -:5: error: this line has a control character. Save the script as plain text
-      -:6: error: this emphasis is never closed. For a plain asterisk, write \\*
-      -:7: error: asterisks have to touch the words they stress. For a plain asterisk, write \\*
-      -:8: error: emphasis that starts inside a word has to end in it. For a plain asterisk, write \\*
-      -:9: error: indent this line to continue the balloon, or put a blank line above it if it's description
-      -:11: error: put a blank line above this heading, or a \\ before it if it continues the balloon
-      -:12: error: this line has a soft line break (U+2028 or U+2029). Type a plain Return there
-
-      """)
-    expect run_command("-", input: "")
-      == refused("-:1: error: the script has no panels. Begin each with a line that says PANEL\n")
-  })
-}
-
-test "a scene's mistakes are explained at their lines" with scenarios {
-  with_tool(() => {
-    write_file("s.txt", "PANEL\nSCENE 2: The roof\nIt is raining.\nPANEL\n")
-    expect run_command("s.txt --pages 2") == refused(
-      "s.txt:3: error: only blank lines and // comments can come between a SCENE line and its first PANEL\n"
-    )
-    expect run_command("-", input: "PANEL\nSCENE of the crime") == refused(
-      "-:2: error: this scene has no panel. If the line is ordinary text, begin it with \\\n"
-    )
-  })
-}
-
 test "an option that's out of range exits with 2" with scenarios {
   with_tool(() => {
     for option in [
@@ -337,91 +289,6 @@ test "each option is accepted at its largest" with scenarios {
   with_tool(() => {
     largest = "--space 1000 --words 1000000000 --first-page 1000000000"
     expect totals_for("PANEL reveal\nPANEL", largest) == "1 page, 2 panels, 0 conflicts"
-  })
-}
-
-test "description that starts with an escape keeps its backslash" with scenarios {
-  with_tool(() => {
-    line = each(`\*sigh\*`, `\\server`)
-    expect run_command("- -o out", input: "PANEL\n{line}").exit_code == 0
-    expect saved("out/artist-script.txt").ends_with("\n  {line}\n")
-  })
-}
-
-test "a time isn't taken for the colon that a balloon lacks" with scenarios {
-  with_tool(() => {
-    write_file("s.txt", "PANEL\n@MARA Meet me at 3:00.\n")
-    expect run_command("s.txt")
-      == refused("s.txt:2: error: a balloon is written as @NAME: text, or @NAME (type): text\n")
-  })
-}
-
-test "both documents show a footnote mark with its backslash" with scenarios {
-  with_tool(() => {
-    write_file("s.txt", "PANEL\n@MARA: Not since Paris.*\n@CAPTION: *See issue 3.\n")
-    expect run_command("s.txt --out out") == CommandResult { stdout: one_panel_plan(6) }
-    for path in document_paths {
-      expect saved(path)
-        .ends_with("    1. MARA: Not since Paris.\\*\n    2. CAPTION: \\*See issue 3.\n")
-    }
-  })
-}
-
-test "HTML shows a footnote mark as a plain asterisk, beside the emphasis" with scenarios {
-  with_tool(() => {
-    write_file(
-      "s.txt",
-      "PANEL\n@MARA: Not since\n  **Paris**.*\n@CAPTION: *See *Keeper* #3. --Ed.\n",
-    )
-    expect run_command("s.txt --html --out o") == CommandResult { stdout: one_panel_plan(7) }
-    for path in ["o/artist-script.html", "o/lettering-list.html"] {
-      expect saved(path).contains("<dd>Not since <b>Paris</b>.*</dd>")
-      expect saved(path).contains("<dd>*See <i>Keeper</i> #3. --Ed.</dd>")
-    }
-  })
-}
-
-test "footnote marks aren't words, and needn't come in pairs" with scenarios {
-  with_tool(() => {
-    write_file(
-      "s.txt",
-      "PANEL\n@IVAN (shout): <Run!>*\n@SFX: KRAK*\nPANEL\n@EDITOR (caption): *Translated from Russian.\n",
-    )
-    expect run_command("s.txt --words 4") == CommandResult {
-      stdout: """
-        Page  Side   Line  Words  Panels
-           1  right     1      4  [ ] [ ]
-
-        1 page, 2 panels, 0 conflicts
-
-        """,
-    }
-  })
-}
-
-test "an asterisk that isn't in a footnote mark's place is refused" with scenarios {
-  with_tool(() => {
-    unclosed = "this emphasis is never closed"
-    stray = "asterisks have to touch the words they stress"
-    (balloons, line, message) = each(
-      ("@MARA: *See issue 3.", 2, unclosed),
-      ("@MARA: Not since Paris.*\n@JON: Or Rome. *", 3, stray),
-      ("@CAPTION: *See issue 3.\n@JON: Or Rome.**", 3, stray),
-      ("@MARA: Not since Paris.*\n  Remember?", 2, stray),
-    )
-    write_file("s.txt", "PANEL\n{balloons}\n")
-    expect run_command("s.txt")
-      == refused("s.txt:{line}: error: {message}. For a plain asterisk, write \\*\n")
-  })
-}
-
-test "a line that only a wide tab puts under a balloon is refused" with scenarios {
-  with_tool(() => {
-    write_file("s.txt", "PANEL\n    @MARA: Run.\n\tShe runs off.\n")
-    expect run_command("s.txt") == refused(
-      "s.txt:3: error: whether this line continues the balloon depends on how wide tabs are. "
-        + "Indent it further, or put a blank line above it if it's description\n"
-    )
   })
 }
 
@@ -465,42 +332,5 @@ test "a drawn script's plan keeps the limits that were asked for, and each confl
     expect result.stderr.lines().filter(line => not line.contains(": hint: ")).map(line => "{line}")
       == told
     expect result.exit_code == if told.is_empty() { 0 } else { 1 }
-  })
-}
-
-test "taking out a drawn script's footnote marks changes nothing that's printed" (
-  drawn: Drafts,
-  asked: Asked,
-) with scenarios {
-  with_tool(() => {
-    marked = drafts.typed_out(drawn).0
-    unmarked = marked.replace(".*\n", ".\n").replace(": *", ": ")
-    command = "- {asked.options()}"
-    expect run_command(command, input: marked) == run_command(command, input: unmarked)
-  })
-}
-
-table Invisible   | typed: Str {
-  nothing         | ""
-  byte_order_mark | "\u{feff}"
-  zero_width      | "\u{200b}"
-  word_joiner     | "\u{2060}"
-  right_to_left   | "\u{200f}"
-  soft_hyphen     | "\u{ad}"
-}
-
-test "invisible characters in a line's indent don't change what a drawn script means" (
-  drawn: Drafts,
-  marks: [Invisible; 7],
-) with scenarios {
-  with_tool(() => {
-    plain = drafts.typed_out(drawn).0 + "// Secret.\n\n\\NOTE: rain\nJON: Hi.\nREVEAL\n"
-    var marked = ""
-    for at, line in plain.lines() {
-      marked.add("{marks[at % 7].typed} {marks[at % 5].typed}{line}\n")
-    }
-
-    expect run_command("- -o marked", input: marked) == run_command("- -o plain", input: plain)
-    expect saved("marked/artist-script.txt") == saved("plain/artist-script.txt")
   })
 }

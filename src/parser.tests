@@ -1,4 +1,7 @@
 import tasks
+import server/scenarios { run_command, write_file }
+import ./command { refused, saved, with_tool }
+import ./drafts { Drafts }
 import ./script { Kind, Scale }
 
 const sample = """
@@ -117,6 +120,16 @@ test "each line that depends on the width of tabs is a mistake, and its balloon 
   expect mistakes_in(text).map(((line, _)) => line) == [3, 5]
 }
 
+test "a line that only a wide tab puts under a balloon is refused" with scenarios {
+  with_tool(() => {
+    write_file("s.txt", "PANEL\n    @MARA: Run.\n\tShe runs off.\n")
+    expect run_command("s.txt") == refused(
+      "s.txt:3: error: whether this line continues the balloon depends on how wide tabs are. "
+        + "Indent it further, or put a blank line above it if it's description\n"
+    )
+  })
+}
+
 test "every mistake is reported, with its line" {
   expect mistakes_in("Rain.\n@A: hi\nPANEL\n@A: *oh\nno\n@B:\nPANEL huge\n@A: the\n  PANEL.") == [
     (1, :outside_panel),
@@ -130,6 +143,49 @@ test "every mistake is reported, with its line" {
   expect mistakes_in("TITLE: a\nTITLE: b\nPANEL") == [(2, :outside_panel)]
   expect mistakes_in("PANEL huge\nRain.") == [(1, :bad_line(:unknown_mark("huge")))]
   expect mistakes_in(each("", "TITLE: Nothing")) == [(1, :no_panels)]
+}
+
+test "each kind of mistake is explained at its line" with scenarios {
+  with_tool(() => {
+    input = """
+      Rain.
+      PANEL revael
+      @A hello
+      @A (shout, song): la
+      a\u{7}
+      @A: *oh
+      @A: 5 * 3
+      @A: f**k this s**t
+      no
+      @A: the
+        PANEL.
+      a\u{2028}b
+      """
+    expect run_command("-", input) == refused("""
+      -:1: error: only one TITLE: line and // comments can come before the first PANEL
+      -:2: error: "revael" isn't big, splash, spread or reveal. Description goes on the next line, after a \\ if it begins with "Panel"
+      -:3: error: a balloon is written as @NAME: text, or @NAME (type): text
+      -:4: error: a balloon can have only one type
+      -:5: error: this line has a control character. Save the script as plain text
+      -:6: error: this emphasis is never closed. For a plain asterisk, write \\*
+      -:7: error: asterisks have to touch the words they stress. For a plain asterisk, write \\*
+      -:8: error: emphasis that starts inside a word has to end in it. For a plain asterisk, write \\*
+      -:9: error: indent this line to continue the balloon, or put a blank line above it if it's description
+      -:11: error: put a blank line above this heading, or a \\ before it if it continues the balloon
+      -:12: error: this line has a soft line break (U+2028 or U+2029). Type a plain Return there
+
+      """)
+    expect run_command("-", input: "")
+      == refused("-:1: error: the script has no panels. Begin each with a line that says PANEL\n")
+  })
+}
+
+test "a time isn't taken for the colon that a balloon lacks" with scenarios {
+  with_tool(() => {
+    write_file("s.txt", "PANEL\n@MARA Meet me at 3:00.\n")
+    expect run_command("s.txt")
+      == refused("s.txt:2: error: a balloon is written as @NAME: text, or @NAME (type): text\n")
+  })
 }
 
 test "a line that can't be read ends the balloon above it" {
@@ -151,8 +207,41 @@ test "two files that each begin with a byte order mark can be joined" {
   expect parse(first + "\u{feff}PANEL reveal").panels.map(it => it.is_reveal) == [false, true]
 }
 
+table Invisible   | typed: Str {
+  nothing         | ""
+  byte_order_mark | "\u{feff}"
+  zero_width      | "\u{200b}"
+  word_joiner     | "\u{2060}"
+  right_to_left   | "\u{200f}"
+  soft_hyphen     | "\u{ad}"
+}
+
+test "invisible characters in a line's indent don't change what a drawn script means" (
+  drawn: Drafts,
+  marks: [Invisible; 7],
+) with scenarios {
+  with_tool(() => {
+    plain = drafts.typed_out(drawn).0 + "// Secret.\n\n\\NOTE: rain\nJON: Hi.\nREVEAL\n"
+    var marked = ""
+    for at, line in plain.lines() {
+      marked.add("{marks[at % 7].typed} {marks[at % 5].typed}{line}\n")
+    }
+
+    expect run_command("- -o marked", input: marked) == run_command("- -o plain", input: plain)
+    expect saved("marked/artist-script.txt") == saved("plain/artist-script.txt")
+  })
+}
+
 test "a whole script may be indented" {
   expect parse("  PANEL\n  @A: hi\n  PANEL").panels.size == 2
+}
+
+test "description that starts with an escape keeps its backslash" with scenarios {
+  with_tool(() => {
+    line = each(`\*sigh\*`, `\\server`)
+    expect run_command("- -o out", input: "PANEL\n{line}").exit_code == 0
+    expect saved("out/artist-script.txt").ends_with("\n  {line}\n")
+  })
 }
 
 test "a title's label may be in any case, and needs a title" {
@@ -178,6 +267,18 @@ test "a scene with no panel is a mistake at its line" {
   expect mistakes_in("PANEL\nSCENE\n// later") == [(2, :empty_scene)]
   expect mistakes_in("PANEL\nSCENE\n@A: Hi.") == [(2, :empty_scene), (3, :before_scene_panel)]
   expect mistakes_in("PANEL\nSCENE\n@A Hi.") == [(2, :empty_scene), (3, :bad_line(:bad_cue))]
+}
+
+test "a scene's mistakes are explained at their lines" with scenarios {
+  with_tool(() => {
+    write_file("s.txt", "PANEL\nSCENE 2: The roof\nIt is raining.\nPANEL\n")
+    expect run_command("s.txt --pages 2") == refused(
+      "s.txt:3: error: only blank lines and // comments can come between a SCENE line and its first PANEL\n"
+    )
+    expect run_command("-", input: "PANEL\nSCENE of the crime") == refused(
+      "-:2: error: this scene has no panel. If the line is ordinary text, begin it with \\\n"
+    )
+  })
 }
 
 test "a scene whose first heading is mistyped has just that mistake" {
