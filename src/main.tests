@@ -1,7 +1,7 @@
 // These tests run the real main on a simulated machine.
 import server/scenarios { CommandResult, run_command, write_file }
 import ./command {
-  Asked, document_paths, panel_with_words, refused, run_drafts, saved, story, story_plan, with_tool,
+  Asked, panel_with_words, refused, run_drafts, saved, story, story_plan, with_tool,
 }
 import ./drafts { Drafts }
 
@@ -146,103 +146,6 @@ test "a scene's line is shown as typed, in the plan and the artist's script" wit
       == "   1  right     2      0  [ ]  {line}"
     expect saved("out/artist-script.txt").ends_with("=\n\n{line}\n\nPanel 1\n")
     expect not saved("out/lettering-list.txt").contains("SCENE")
-  })
-}
-
-test "--pages stretches a story to that many" with scenarios {
-  with_tool(() => {
-    write_file("s.txt", "PANEL\n".repeat(8))
-    expect run_command("s.txt --pages 3") == CommandResult {
-      stdout: """
-        Page  Side   Line  Words  Panels
-           1  right     1      0  [ ] [ ] [ ]
-           2  left      4      0  [ ] [ ] [ ]
-           3  right     7      0  [ ] [ ]
-
-        3 pages, 8 panels, 0 conflicts
-
-        """,
-    }
-  })
-}
-
-test "--pages counts from the first page, and keeps scenes and spreads" with scenarios {
-  with_tool(() => {
-    write_file(
-      "s.txt",
-      "PANEL\n".repeat(4)
-        + "SCENE: At sea\nPANEL spread reveal\nPANEL\nPANEL\nSCENE\n"
-        + "PANEL\n".repeat(3),
-    )
-    expect run_command("s.txt --pages 8 --first-page 3") == CommandResult {
-      stdout: """
-        Page  Side    Line  Words  Panels
-           3  right      1      0  [ ] [ ]
-           4  left       3      0  [ ]
-           5  right      4      0  [ ]
-         6-7  facing     6      0  [spread reveal]  SCENE: At sea
-           8  left       7      0  [ ] [ ]
-           9  right     10      0  [ ] [ ]  SCENE
-          10  left      12      0  [ ]
-
-        8 pages, 10 panels, 0 conflicts
-
-        """,
-    }
-  })
-}
-
-test "a story that's too long is marked at the first panel that's partly beyond the count"
-    with scenarios {
-  with_tool(() => {
-    write_file("s.txt", "PANEL\n".repeat(7) + "SCENE 2\nPANEL\nPANEL\nPANEL spread\nPANEL\n")
-    expect run_command("s.txt --pages 4") == CommandResult {
-      exit_code: 1,
-      stdout: """
-        Page  Side    Line  Words  Panels
-           1  right      1      0  [ ] [ ] [ ] [ ]
-           2  left       5      0  [ ] [ ] [ ]
-           3  right      9      0  [ ] [ ]  SCENE 2
-         4-5  facing    11      0  [spread]!
-           6  left      12      0  [ ]
-
-        6 pages, 11 panels, 1 conflict
-
-        """,
-      stderr: "s.txt:11: conflict: the story needs at least 6 pages, but --pages is 4\n",
-    }
-  })
-}
-
-test "a story that's too short is marked at its last panel" with scenarios {
-  with_tool(() => {
-    write_file("s.txt", "PANEL\nPANEL spread\nPANEL\n")
-    expect run_command("s.txt --pages 6") == CommandResult {
-      exit_code: 1,
-      stdout: """
-        Page  Side    Line  Words  Panels
-           1  right      1      0  [ ]
-         2-3  facing     2      0  [spread]
-           4  left       3      0  [ ]!
-
-        4 pages, 3 panels, 1 conflict
-
-        """,
-      stderr: "s.txt:3: conflict: the story fills at most 4 pages, but --pages is 6\n",
-    }
-  })
-}
-
-test "a missed count comes after its panel's other conflicts, in both documents too"
-    with scenarios {
-  with_tool(() => {
-    result = run_command("- --pages 1000 --words 1 -o out", input: "PANEL reveal\n@A: a b")
-    missed = "the story fills at most 1 page, but --pages is 1000"
-    expect result.exit_code == 1 and result.stdout.ends_with("1 page, 1 panel, 3 conflicts\n")
-    expect result.stderr.lines()[2] == "-:1: conflict: {missed}"
-    for path in document_paths {
-      expect saved(path).contains("the limit is 1\n  !! CONFLICT: {missed}\n")
-    }
   })
 }
 

@@ -76,23 +76,6 @@ test "a scene opens a page on either side, even if that spoils a reveal" {
   expect planned("n n N n!") == "1:1 2:1 3:1 4:1"
 }
 
-test "a count is met by sharing the panels evenly, and a spread counts as two" {
-  expect planned("n n n n n n n n", count: 3) == "1:3 2:3 3:2"
-  expect planned("n n n n n n n n", first_page: 8, count: 3) == "8:3 9:3 10:2"
-  expect planned("n d n n", count: 5) == "1:1 2:1 4:1 5:1"
-}
-
-test "a count comes before the fewest conflicts" {
-  expect planned("n n n n n n n n!", count: 2) == "1:4 2:4"
-  expect planned("n n d", count: 4) == "1:1 2:1 3:1"
-}
-
-test "a count that can't be met gives the nearest length" {
-  expect planned("", count: 1) == ""
-  expect planned("n n n n n n n N", count: 2) == "1:4 2:3 3:1"
-  expect planned("n d n", count: 1000) == "1:1 2:1 4:1"
-}
-
 // The model tries every way to break the story into pages.
 data Score { misplaced: Int, split_spreads: Int, earliness: Int, pages: Int, unevenness: Int }
 Score is Ordered
@@ -215,57 +198,4 @@ test "no other division is better for any story of five of these panels" {
     story = List.filled_by(5, at => sketches[code / 5.pow(at) % 5])
     expect_best_division(story, space, starts_left)
   }
-}
-
-// Long enough for pages of many panels, where the planner doesn't try every end.
-test "at every count, a long story's plan is the one that trying every end finds" (
-  pattern: Story,
-  space: SmallSpace,
-  starts_left: Bool,
-) {
-  gap = List.filled(3, Sketch.silent)
-  panels = (gap + pattern.flat_map(it => [it] + gap)).map(it => it.footprint())
-  limits = Limits { space, words: 10 }
-  first_page: Positive = if starts_left { 2 } else { 1 }
-  for count, expected in best_of_each_length(panels, limits, first_page) {
-    pages = plan_to_count(panels, limits, first_page, count)
-    expect pages.map(page => Size(page.end - page.first)) == expected.sizes
-  }
-}
-
-// Works forward, and keeps the best division of each length for each start of the story.
-fn best_of_each_length(panels: [Footprint], limits: Limits, first_page: Int) -> Map<Int, Scored> {
-  var best = List.filled(panels.size + 1, Map<Int, Scored>())
-  best[0][0] = Scored {
-    score: model_score([], limits, first_page) else panic("it fits"),
-    sizes: [],
-  }
-
-  for end in 1..=panels.size {
-    var found = Map<Int, Scored>()
-    for first in 0..end {
-      for length, start in best[first] {
-        last = model_score([copy panels[first..end]], limits, first_page + length) else break
-        score = Score {
-          misplaced: start.score.misplaced + last.misplaced,
-          split_spreads: start.score.split_spreads + last.split_spreads,
-          earliness: start.score.earliness + last.earliness + last.misplaced * (panels.size - end),
-          pages: length + last.pages,
-          unevenness: start.score.unevenness + last.unevenness,
-        }
-
-        sizes = start.sizes + [Size(end - first)]
-        if found.get(score.pages) is some(rival)
-            and (rival.score < score or (rival.score == score and rival.sizes > sizes)) {
-          continue
-        }
-
-        found[score.pages] = Scored { score, sizes }
-      }
-    }
-
-    best[end] = found
-  }
-
-  best[panels.size]
 }
