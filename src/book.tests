@@ -1,3 +1,5 @@
+import server/scenarios { run_command }
+import ./command { with_tool }
 import ./parser
 
 const limits = Limits { space: 6, words: 4 }
@@ -37,7 +39,43 @@ test "a panel with too many words is reported, and a spread may have twice as ma
   expect conflicts_in("PANEL\nPANEL spread\n@A: 1 2 3 4 5 6 7 8 9") == [(2, 2, :too_many_words)]
 }
 
+test "a spread with too many words is told the limit of both its pages" with scenarios {
+  with_tool(() => {
+    expect run_command("- --words 2", input: "PANEL\nPANEL spread\n@A: a b c d e").stderr
+      == "-:2: conflict: this panel has 5 spoken words by itself, and the limit is 4\n"
+  })
+}
+
 test "description, names, notes and sound effects take no words from a page" {
   panel = "PANEL\n{"NOTE: rain ".repeat(99)}\n@OLD MAN (very far off): 1 2\n@SFX: KRAK KA BOOM\n"
   expect paginate(parser.parse(panel + panel), limits, 1).pages.size == 1
+}
+
+test "conflicts are reported with their lines, and exit with 1" with scenarios {
+  with_tool(() => {
+    result = run_command(
+      "- --words 1",
+      input: "PANEL spread reveal\nPANEL\n@A: a b\nPANEL reveal\nPANEL reveal",
+    )
+    expect result.exit_code == 1
+    expect result.stdout == """
+      Page  Side   Line  Words  Panels
+       1-2  split     1      0  [spread reveal]!
+         3  right     2      2  [ ]!
+         4  left      4      0  [reveal] [reveal]!
+
+      4 pages, 4 panels, 4 conflicts
+
+      """
+    expect result.stderr == """
+      -:1: conflict: this reveal opens page 1, a right-hand page, so no page turn hides it
+      -:1: conflict: this spread is on pages 1 and 2, which don't face each other
+      -:2: conflict: this panel has 2 spoken words by itself, and the limit is 1
+      -:5: conflict: this reveal is panel 2 of page 4, so no page turn hides it
+      -:1: hint: add a panel just before this one, to make room for a page turn
+      -:4: hint: add a panel just before this one, to make room for a page turn
+      -:5: hint: add a panel just before this one, to make room for a page turn
+
+      """
+  })
 }

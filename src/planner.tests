@@ -1,3 +1,5 @@
+import server/scenarios { CommandResult, run_command, write_file }
+import ./command { panel_with_words, with_tool }
 import ./script { Scale }
 
 // Each word is a panel: n, b, s or d for normal, big, splash or double, and then ! for a reveal.
@@ -40,6 +42,48 @@ test "panels are shared evenly among as few pages as will hold them" {
   expect planned("n s n") == "1:1 2:1 3:1"
 }
 
+test "fewer pages come before evenly shared room" with scenarios {
+  with_tool(() => {
+    // Eight pages would be more even.
+    six = panel_with_words(1).repeat(6)
+    input = (six + panel_with_words(3).repeat(2)).repeat(3) + six
+    expect run_command("- --words 6", input) == CommandResult {
+      stdout: """
+        Page  Side   Line  Words  Panels
+           1  right     1      6  [ ] [ ] [ ] [ ] [ ] [ ]
+           2  left     13      6  [ ] [ ]
+           3  right    17      6  [ ] [ ] [ ] [ ] [ ] [ ]
+           4  left     29      6  [ ] [ ]
+           5  right    33      6  [ ] [ ] [ ] [ ] [ ] [ ]
+           6  left     45      6  [ ] [ ]
+           7  right    49      6  [ ] [ ] [ ] [ ] [ ] [ ]
+
+        7 pages, 30 panels, 0 conflicts
+
+        """,
+    }
+  })
+}
+
+test "spare room is shared by its squares, and a tie goes to fuller pages first" with scenarios {
+  with_tool(() => {
+    // Pages of 2, 2, 4 and 2 panels have the same sum of squares, and a smaller sum of cubes.
+    input = "PANEL\nPANEL big\n".repeat(2) + "PANEL\n".repeat(4) + "PANEL big\n".repeat(2)
+    expect run_command("-", input) == CommandResult {
+      stdout: """
+        Page  Side   Line  Words  Panels
+           1  right     1      0  [ ] [big] [ ]
+           2  left      4      0  [big] [ ] [ ]
+           3  right     7      0  [ ] [ ] [big]
+           4  left     10      0  [big]
+
+        4 pages, 10 panels, 0 conflicts
+
+        """,
+    }
+  })
+}
+
 test "a big panel takes half of a large page too" {
   expect planned("b {"n ".repeat(5)}", space: 9) == "1:6"
   expect planned("b {"n ".repeat(6)}", space: 9) == "1:2 2:5"
@@ -74,6 +118,28 @@ test "a scene opens a page on either side, even if that spoils a reveal" {
   expect planned("n n n n n n n N") == "1:4 2:3 3:1"
   expect planned("n N n!") == "1:1 2:2"
   expect planned("n n N n!") == "1:1 2:1 3:1 4:1"
+}
+
+test "a scene opens a page even if that causes a conflict, which gets a hint" with scenarios {
+  with_tool(() => {
+    write_file("s.txt", "PANEL\nSCENE 2\nPANEL\nPANEL reveal\n")
+    expect run_command("s.txt") == CommandResult {
+      exit_code: 1,
+      stdout: """
+        Page  Side   Line  Words  Panels
+           1  right     1      0  [ ]
+           2  left      3      0  [ ] [reveal]!  SCENE 2
+
+        2 pages, 3 panels, 1 conflict
+
+        """,
+      stderr: """
+        s.txt:4: conflict: this reveal is panel 2 of page 2, so no page turn hides it
+        s.txt:4: hint: add a panel just before this one, to make room for a page turn
+
+        """,
+    }
+  })
 }
 
 // The model tries every way to break the story into pages.
