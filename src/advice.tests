@@ -15,13 +15,13 @@ fn is_clear(panels: [Footprint], limits: Limits, first_page: Positive) -> Bool {
   true
 }
 
-type SmallSpace = Int where 1 <= it <= 7
-type FewWords = Size where it <= 11
-data Sketch { scale: script.Scale, is_reveal: Bool, words: FewWords, opens_scene: Bool }
+type TightSpace = Int where 1 <= it <= 7
+type PanelWords = Size where it <= 11
+data DrawnFootprint { scale: script.Scale, is_reveal: Bool, words: PanelWords, opens_scene: Bool }
 
 test "following the advice clears every conflict, and none of it can be skipped" (
-  story: List<Sketch>,
-  space: SmallSpace,
+  story: List<DrawnFootprint>,
+  space: TightSpace,
   first_page: Positive,
   goes_below_scene: Bool,
 ) {

@@ -53,7 +53,7 @@ pub fn one_panel_plan(words: Int) -> Text {
 
 pub fn panel_with_words(count: Size) -> Text { "PANEL\n@A: {"oh ".repeat(count)}\n" }
 
-type SmallSpace = Int where 1 <= it <= 12
+pub type SmallSpace = Int where 1 <= it <= 12
 type FewWords = Int where 1 <= it <= 40
 type FewPages = Int where 1 <= it <= 16
 

@@ -3,6 +3,13 @@ import tasks
 import server/scenarios { CommandResult, run_command, write_file }
 import ./command { Asked, document_paths, run_drafts, saved, story, story_plan, with_tool }
 import ./drafts { Drafts }
+import ./layout { Limits }
+import ./parser
+
+// A script's document, for each format's own tests to render.
+pub fn composed(text: Str, audience: Audience) -> Document {
+  compose(book.paginate(parser.parse(text), Limits { space: 4, words: 12 }, 1), audience)
+}
 
 test "--out writes both documents, with the same balloon numbers" with scenarios {
   with_tool(() => {

@@ -14,7 +14,7 @@ table Word | typed: Str | html: Str    | count: Int {
 }
 
 // The _ stands for the word, and `count` is of the words around it.
-table Style      | typed: Str    | html: Str                           | count: Int {
+table Emphasis   | typed: Str    | html: Str                           | count: Int {
   plain          | "_"           | "_"                                 | 0
   italic         | "*_*"         | "<i>_</i>"                          | 0
   bold           | "**_**"       | "<b>_</b>"                          | 0
@@ -23,7 +23,7 @@ table Style      | typed: Str    | html: Str                           | count: 
   italic_in_bold | "**a *_***"   | "<b>a </b><b><i>_</i></b>"          | 1
 }
 
-data Phrase { word: Word, style: Style, starts_line: Bool }
+data Phrase { word: Word, emphasis: Emphasis, starts_line: Bool }
 type Phrases = List<Phrase> where it.size <= 4
 
 // Only a caption is given a mark at its start.
@@ -76,11 +76,11 @@ pub fn typed_out(drafts: Drafts) -> (Text, List<ModelPanel>) {
       balloon.typed.insert(0, mark.replace("*", `\*`))
       balloon.html.insert(0, mark)
       for phrase in speech.phrases {
-        typed = phrase.style.typed.replace("_", phrase.word.typed)
+        typed = phrase.emphasis.typed.replace("_", phrase.word.typed)
         text.add("{if phrase.starts_line { "\n  " } else { " " }}{typed}")
         balloon.typed.add(" {typed}")
-        balloon.html.add(" {phrase.style.html.replace("_", phrase.word.html)}")
-        words += phrase.word.count + phrase.style.count
+        balloon.html.add(" {phrase.emphasis.html.replace("_", phrase.word.html)}")
+        words += phrase.word.count + phrase.emphasis.count
       }
 
       if speech.footnote is :at_end {

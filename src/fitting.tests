@@ -1,7 +1,7 @@
 // A story that has to take a given number of pages. planner.tests has the helpers, and a model that
 // tries every division at every count.
 import server/scenarios { CommandResult, run_command, write_file }
-import ./command { document_paths, saved, with_tool }
+import ./command { SmallSpace, document_paths, saved, with_tool }
 
 test "a count is met by sharing the panels evenly, and a spread counts as two" {
   expect planned("n n n n n n n n", count: 3) == "1:3 2:3 3:2"

@@ -293,14 +293,16 @@ test "a scene's line that's indented under a balloon is refused, unless it's esc
 }
 
 type Entry = description | balloon(Kind) | wrapped_balloon(Kind)
-data Draft { scale: Scale, is_reveal: Bool, entries: List<Entry> }
+data MixedPanel { scale: Scale, is_reveal: Bool, entries: List<Entry> }
 
-test "each balloon stays with its panel, and only what's spoken is counted" (drafts: List<Draft>) {
-  if drafts.is_empty() { return }
+test "each balloon stays with its panel, and only what's spoken is counted" (
+  drawn: List<MixedPanel>,
+) {
+  if drawn.is_empty() { return }
   var text = ""
-  for p, draft in drafts {
-    text.add("PANEL {draft.scale.name} {if draft.is_reveal { "reveal" } else { "" }}\n")
-    for e, entry in draft.entries {
+  for p, typed in drawn {
+    text.add("PANEL {typed.scale.name} {if typed.is_reveal { "reveal" } else { "" }}\n")
+    for e, entry in typed.entries {
       text.add(match entry {
         :description => "\nMARA: stands in the rain\n"
         :balloon(kind) => "@MARA ({kind.name}): p{p} e{e}\n"
@@ -310,17 +312,17 @@ test "each balloon stays with its panel, and only what's spoken is counted" (dra
   }
 
   panels = parse(text).panels
-  expect panels.size == drafts.size
-  for p, draft in drafts {
+  expect panels.size == drawn.size
+  for p, typed in drawn {
     var expected = List<(Kind, Text)>()
-    for e, entry in draft.entries {
+    for e, entry in typed.entries {
       if entry is :balloon(kind) | :wrapped_balloon(kind) { expected.push((kind, "p{p} e{e}")) }
     }
 
     panel = panels[p]
-    expect panel.scale == draft.scale and panel.is_reveal == draft.is_reveal
+    expect panel.scale == typed.scale and panel.is_reveal == typed.is_reveal
     expect panel.balloons.map(balloon => (balloon.kind, balloon.dialogue.as_typed)) == expected
-    expect panel.description.size == draft.entries.size - expected.size
+    expect panel.description.size == typed.entries.size - expected.size
     expect panel.spoken_words() == 2 * expected.count(((kind, _)) => kind != :sfx)
   }
 }

@@ -1,15 +1,7 @@
-import ./book
-import ./documents { Audience }
-import ./layout { Limits }
-import ./parser
+import ./documents { Audience, composed }
 import ./script { Kind, Scale }
 
-fn rendered(text: Str, audience: Audience) -> Text {
-  planned = book.paginate(parser.parse(text), Limits { space: 4, words: 12 }, 1)
-  render(documents.compose(planned, audience))
-}
-
-const story = """
+const cellar_script = """
   TITLE: The Door
   PANEL big reveal
   A cellar door.
@@ -25,7 +17,7 @@ const story = """
   """
 
 test "the artist's script has description and dialogue, by page" {
-  expect rendered(story, :artist) == """
+  expect render(composed(cellar_script, :artist)) == """
     The Door: Artist's script
     {key}
 
@@ -61,7 +53,7 @@ test "the artist's script has description and dialogue, by page" {
 }
 
 test "the lettering list has no description, and says which panels are silent" {
-  expect rendered("PANEL\nRain.\nPANEL\nMud.\n@MARA (thought): *Ugh.*", :letterer) == """
+  expect render(composed("PANEL\nRain.\nPANEL\nMud.\n@MARA (thought): *Ugh.*", :letterer)) == """
     Lettering list
     {key}
 
@@ -78,18 +70,18 @@ test "the lettering list has no description, and says which panels are silent" {
     """
 }
 
-data Draft { scale: Scale, is_reveal: Bool, kinds: List<Kind> }
+data LetteredPanel { scale: Scale, is_reveal: Bool, kinds: List<Kind> }
 
 // Reads the finished text as a letterer would, and compares it with what was typed.
 test "every balloon is under its own panel, and no misplaced panel goes unmarked" (
-  drafts: List<Draft>,
+  drawn: List<LetteredPanel>,
   audience: Audience,
 ) {
-  if drafts.is_empty() { return }
+  if drawn.is_empty() { return }
   var text = "", expected = List<(Int, Text)>()
-  for p, draft in drafts {
-    text.add("PANEL {draft.scale.name} {if draft.is_reveal { "reveal" } else { "" }}\nRain.\n")
-    for b, kind in draft.kinds {
+  for p, typed in drawn {
+    text.add("PANEL {typed.scale.name} {if typed.is_reveal { "reveal" } else { "" }}\nRain.\n")
+    for b, kind in typed.kinds {
       cue = if kind is :speech { "A" } else { "A ({kind.name})" }
       text.add("@{cue}: **p{p}** *b{b}*\n")
       expected.push((p, "{cue}: **p{p}** *b{b}*"))
@@ -97,7 +89,7 @@ test "every balloon is under its own panel, and no misplaced panel goes unmarked
   }
 
   var found = List<(Int, Text)>(), panel = -1, number = 0, page = 0, next_page = 1, on_page = 0
-  lines = rendered(text, audience).lines()
+  lines = render(composed(text, audience)).lines()
   for at, line in lines {
     if line.starts_with("PAGE") {
       page = next_page
@@ -108,7 +100,7 @@ test "every balloon is under its own panel, and no misplaced panel goes unmarked
     } else if line.starts_with("Panel") {
       panel += 1
       on_page += 1
-      needs_turn = drafts[panel].is_reveal or drafts[panel].scale is :spread
+      needs_turn = drawn[panel].is_reveal or drawn[panel].scale is :spread
       is_marked = lines[at + 1].contains("CONFLICT") and not lines[at + 1].contains("words")
       expect is_marked == (needs_turn and (page % 2 == 1 or on_page > 1))
     } else if line.starts_with("    ") {
@@ -117,5 +109,5 @@ test "every balloon is under its own panel, and no misplaced panel goes unmarked
     }
   }
 
-  expect panel + 1 == drafts.size and found == expected
+  expect panel + 1 == drawn.size and found == expected
 }

@@ -1,5 +1,5 @@
 import server/scenarios { CommandResult, run_command, write_file }
-import ./command { panel_with_words, with_tool }
+import ./command { SmallSpace, panel_with_words, with_tool }
 import ./script { Scale }
 
 // Each word is a panel: n, b, s or d for normal, big, splash or double, and then ! for a reveal.
@@ -216,8 +216,18 @@ fn Sketch.footprint(self) -> Footprint {
   Footprint { scale: @scale, is_reveal: @is_reveal, words: @words, opens_scene: @opens_scene }
 }
 
-type SmallSpace = Int where 1 <= it <= 12
 type Story = List<Sketch> where it.size <= 9
+
+data Scored { score: Score, sizes: List<Size> }
+
+fn expect_best(panels: [Footprint], pages: [Page], rivals: [Scored]) {
+  expect pages.flat_map(page => copy panels[page.first..page.end]) == panels
+  best = rivals.map(it => it.score).min()
+
+  // Of those that tie, it has the fuller pages first.
+  ties = rivals.filter(it => it.score == best)
+  expect ties.map(tie => tie.sizes).max() == pages.map(page => Size(page.end - page.first))
+}
 
 fn expect_best_division(story: [Sketch], space: SmallSpace, starts_left: Bool) {
   panels = story.map(it => it.footprint())
@@ -234,17 +244,6 @@ fn expect_best_division(story: [Sketch], space: SmallSpace, starts_left: Bool) {
     nearest = scored.filter(it => (it.score.pages - count).abs() == miss)
     expect_best(panels, plan_to_count(panels, limits, first_page, count), nearest)
   }
-}
-
-data Scored { score: Score, sizes: List<Size> }
-
-fn expect_best(panels: [Footprint], pages: [Page], rivals: [Scored]) {
-  expect pages.flat_map(page => copy panels[page.first..page.end]) == panels
-  best = rivals.map(it => it.score).min()
-
-  // Of those that tie, it has the fuller pages first.
-  ties = rivals.filter(it => it.score == best)
-  expect ties.map(tie => tie.sizes).max() == pages.map(page => Size(page.end - page.first))
 }
 
 test "no other division is better, at any count or with none" (
