@@ -1,3 +1,5 @@
+import ./sequences { every_sequence }
+
 fn plain(text: Str) -> Span { Span { text } }
 fn bold(text: Str) -> Span { Span { text, is_bold: true } }
 fn italic(text: Str) -> Span { Span { text, is_italic: true } }
@@ -157,9 +159,8 @@ fn model_word_count(text: Str) -> Int {
 test "every short text has as many words as cutting it up gives" {
   pieces = ["é", "7", " ", "\u{a0}", "-", "--", ".", "..", "–", "—", "…", "!"]
   first = each(pieces)
-  for code in 0..12.pow(3) {
-    middle = List.filled_by(3, at => pieces[code / 12.pow(at) % 12]).join("")
-    text = "{first}{middle}é"
+  for middle in every_sequence(pieces, 3) {
+    text = "{first}{middle.join("")}é"
     expect parse(text).word_count() == model_word_count(text)
   }
 }

@@ -3,6 +3,7 @@ import server/scenarios { run_command, write_file }
 import ./command { refused, saved, with_tool }
 import ./drafts { Drafts }
 import ./script { Kind, Scale }
+import ./sequences { every_sequence }
 
 const sample = """
   TITLE: The Keeper
@@ -97,9 +98,7 @@ fn shown_at(indent: Str, tab_width: Int) -> Int {
 }
 
 test "a line joins a balloon just when it's further in with tabs of both four and eight" {
-  pieces = ["", " ", "   ", "\t"]
-  indents =
-    List.filled_by(256, code => List.filled_by(4, at => pieces[code / 4.pow(at) % 4]).join(""))
+  indents = every_sequence(["", " ", "   ", "\t"], 4).map(pieces => pieces.join(""))
   escape = each("", `\`)
   for above in indents {
     for below in indents {

@@ -1,6 +1,7 @@
 import server/scenarios { CommandResult, run_command, write_file }
 import ./command { SmallSpace, panel_with_words, with_tool }
 import ./script { Scale }
+import ./sequences { every_sequence }
 
 // Each word is a panel: n, b, s or d for normal, big, splash or double, and then ! for a reveal.
 // A capital opens a scene.
@@ -259,8 +260,5 @@ test "no other division is better for any story of five of these panels" {
   sketches = [Sketch.talking, :reveal_small, :big, :spread, :scene]
   space = each(3, 9)
   starts_left = each(false, true)
-  for code in 0..5.pow(5) {
-    story = List.filled_by(5, at => sketches[code / 5.pow(at) % 5])
-    expect_best_division(story, space, starts_left)
-  }
+  for story in every_sequence(sketches, 5) { expect_best_division(story, space, starts_left) }
 }

@@ -2,6 +2,7 @@ import server/scenarios { CommandResult, run_command, write_file }
 import ./command { one_panel_plan, saved, with_tool }
 import ./dialogue { Span }
 import ./parser
+import ./sequences { every_sequence }
 
 // Two warnings as the writer sees them. They're written out, and not taken from the code.
 const printed_for_missing_at =
@@ -59,9 +60,8 @@ test "a parenthesis too many in a direction doesn't hide a missing @" {
 
 test "every short line has a speaker just when its first colon isn't inside a number" {
   pieces = ["B", "0", "9", "٣", " ", ":"]
-  for code in 0..6.pow(5) {
-    middle = List.filled_by(5, at => pieces[code / 6.pow(at) % 6]).join("")
-    line = "A{middle}: Run."
+  for middle in every_sequence(pieces, 5) {
+    line = "A{middle.join("")}: Run."
     (before, some(after)) = line.cut(':') else panic("the line has a colon")
     has_speaker = not (["0", "9"].any(digit => before.ends_with(digit))
       and ["0", "9"].any(digit => after.starts_with(digit)))
@@ -156,8 +156,7 @@ test "every line of three words gets the warning for a heading just when they ma
     (":", " (", 1),
     (" (", "): ", 1),
   )
-  for code in 0..14.pow(3) {
-    terms = List.filled_by(3, at => Term.all[code / 14.pow(at) % 14])
+  for terms in every_sequence(Term.all, 3) {
     label = terms[..count]
     is_heading = terms.all(term => term.meaning is :singular)
       or (label.any(term => term.meaning is :singular | :plural)
@@ -293,9 +292,8 @@ fn changes_style_in_word(before: Span, after: Span) -> Bool {
 test "every short balloon is warned of just when its style changes inside a word" {
   pieces = ["é", "$", " ", ",", "*", "**", `\*`]
   first = each(pieces)
-  for code in 0..7.pow(5) {
-    rest = List.filled_by(5, at => pieces[code / 7.pow(at) % 7]).join("")
-    text = "PANEL\n@A: {first}{rest}"
+  for rest in every_sequence(pieces, 5) {
+    text = "PANEL\n@A: {first}{rest.join("")}"
     read = parser.parse(text) catch _ { continue }
     spans = read.panels[0].balloons[0].dialogue.spans
     is_in_word = any at in 1..spans.size { changes_style_in_word(spans[at - 1], spans[at]) }
@@ -428,9 +426,8 @@ fn is_left_out(shapes: [Shape], is_description: [Bool], at: Size) -> Bool {
 test "every short script gets just the warnings that its lines call for, in line order" {
   first = each(Shape.cue, :indented_cue)
   second = each(Shape.all)
-  for code in 0..10.pow(4) {
-    var shapes: List<Shape> = [:heading, first, second]
-    shapes.append(List.filled_by(4, at => Shape.all[code / 10.pow(at) % 10]))
+  for rest in every_sequence(Shape.all, 4) {
+    shapes = [Shape.heading, first, second] + rest
     text = List.filled_by(7, at => shapes[at].typed.replace("_", "{at + 1}")).join("\n")
     read = parser.parse(text) catch _ { continue }
     description = read.panels.flat_map(panel => panel.description).join("\n")
