@@ -141,6 +141,23 @@ test "a hint whose panel helps at this page count says no more" with scenarios {
   })
 }
 
+test "the hint about the count comes before those to add a panel" with scenarios {
+  with_tool(() => {
+    result = run_command("- --pages 1", input: "PANEL reveal\nPANEL\nPANEL reveal\n")
+    expect result.exit_code == 1
+    expect result.stdout == """
+      Page  Side   Line  Words  Panels
+         1  right     1      0  [reveal]! [ ] [reveal]!
+
+      1 page, 3 panels, 2 conflicts
+
+      """
+    expect result.stderr.contains(
+      "takes 2 pages and has fewer conflicts\n-:1: {add_panel}{in_vain}\n"
+    )
+  })
+}
+
 // The script with a new panel directly above each line that has a hint to add one.
 fn following_hints(drawn: Drafts, result: CommandResult) -> Text {
   var mended = ""

@@ -46,6 +46,23 @@ test "a spread with too many words is told the limit of both its pages" with sce
   })
 }
 
+test "a split spread counts as two pages, and may have too many words as well" with scenarios {
+  with_tool(() => {
+    result = run_command("- --words 2", input: "PANEL spread\n@A: a b c d e\n@SFX: KRAK\n")
+    expect result.exit_code == 1
+    expect result.stdout == """
+      Page  Side   Line  Words  Panels
+       1-2  split     1      5  [spread]!
+
+      2 pages, 1 panel, 2 conflicts
+
+      """
+    expect result.stderr.contains(
+      "-:1: conflict: this panel has 5 spoken words by itself, and the limit is 4\n"
+    )
+  })
+}
+
 test "description, names, notes and sound effects take no words from a page" {
   panel = "PANEL\n{"NOTE: rain ".repeat(99)}\n@OLD MAN (very far off): 1 2\n@SFX: KRAK KA BOOM\n"
   expect paginate(parser.parse(panel + panel), limits, 1).pages.size == 1

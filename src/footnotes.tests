@@ -88,6 +88,16 @@ test "both documents show a footnote mark with its backslash" with scenarios {
   })
 }
 
+test "a caption with an asterisk at each end may have a mark at either, or none" with scenarios {
+  with_tool(() => {
+    input = "PANEL\n@CAPTION: *Paris*.*\n@CAPTION: *Ed.--*Keeper*\n@CAPTION: *Meanwhile...*\n"
+    expect run_command("- --out o", input) == CommandResult { stdout: one_panel_plan(4) }
+    expect saved("o/lettering-list.txt").ends_with(
+      "    1. CAPTION: *Paris*.\\*\n    2. CAPTION: \\*Ed.--*Keeper*\n    3. CAPTION: *Meanwhile...*\n"
+    )
+  })
+}
+
 test "HTML shows a footnote mark as a plain asterisk, beside the emphasis" with scenarios {
   with_tool(() => {
     write_file(

@@ -187,6 +187,14 @@ test "a time isn't taken for the colon that a balloon lacks" with scenarios {
   })
 }
 
+test "a balloon has just one pair of parentheses" with scenarios {
+  with_tool(() => {
+    input = "PANEL\n@MARA (O.S., CONT'D): Run.\n@MARA (O.S.) (CONT'D): Run.\n"
+    expect run_command("-", input)
+      == refused("-:3: error: a balloon is written as @NAME: text, or @NAME (type): text\n")
+  })
+}
+
 test "a line that can't be read ends the balloon above it" {
   expect mistakes_in("PANEL\n@A: hi\nPANEL huge\nRain.") == [(3, :bad_line(:unknown_mark("huge")))]
 }

@@ -106,6 +106,22 @@ test "a scene is stretched to put a reveal or a spread on the left" {
   expect planned("n d n n d! n") == "1:1 2:1 4:1 5:1 6:1 8:1"
 }
 
+test "a story that starts on the left may open with a reveal" with scenarios {
+  with_tool(() => {
+    input = "PANEL reveal\nPANEL big\nPANEL big\nPANEL\n"
+    expect run_command("- --space 4 --first-page 2", input) == CommandResult {
+      stdout: """
+        Page  Side   Line  Words  Panels
+           2  left      1      0  [reveal] [big]
+           3  right     3      0  [big] [ ]
+
+        2 pages, 4 panels, 0 conflicts
+
+        """,
+    }
+  })
+}
+
 test "of two reveals that clash the later is misplaced, and doesn't spoil the next" {
   expect planned("n n! n! s n!") == "1:1 2:2 3:1 4:1"
 }

@@ -11,6 +11,13 @@ fn refused_for_script(path: Str) -> CommandResult {
   refused("pageturn: a document would replace a script. Choose another --out, or move {path}\n")
 }
 
+fn refused_for_other_text(path: Str) -> CommandResult {
+  refused(
+    "pageturn: a document would replace a file that doesn't begin as one. "
+      + "Choose another --out, or move {path}\n"
+  )
+}
+
 test "a document never replaces the script" with scenarios {
   with_tool(() => {
     write_file("lettering-list.txt", story)
@@ -41,16 +48,32 @@ test "no document replaces a script, even one that's only part of the input" wit
   })
 }
 
+test "a script is refused as one, though it begins as a document does" with scenarios {
+  with_tool(() => {
+    write_file("o/lettering-list.txt", "PANEL\n{key}\n")
+    expect run_command("- --out o", input: "PANEL\n") == refused_for_script("o/lettering-list.txt")
+    expect saved("o/lettering-list.txt") == "PANEL\n{key}\n"
+    expect read_file("o/artist-script.txt") is none
+  })
+}
+
 test "a draft with a mistake in it is never replaced, and is named" with scenarios {
   with_tool(() => {
     draft = "PANEL splsh\nMy only draft.\n"
     write_file("s.txt", "PANEL\n")
     write_file("o/lettering-list.txt", draft)
-    expect run_command("s.txt --out o") == refused(
-      "pageturn: a document would replace a file that doesn't begin as one. "
-        + "Choose another --out, or move o/lettering-list.txt\n"
-    )
+    expect run_command("s.txt --out o") == refused_for_other_text("o/lettering-list.txt")
     expect saved("o/lettering-list.txt") == draft and read_file("o/artist-script.txt") is none
+  })
+}
+
+test "a web page doesn't replace a file that begins as a text document does" with scenarios {
+  with_tool(() => {
+    earlier = "Old: Artist's script\n{key}\n"
+    write_file("o/artist-script.html", earlier)
+    expect run_command("- --html --out o", input: "PANEL\n")
+      == refused_for_other_text("o/artist-script.html")
+    expect saved("o/artist-script.html") == earlier and read_file("o/lettering-list.html") is none
   })
 }
 

@@ -123,6 +123,13 @@ test "a mistyped heading stays description, and gets the warning for a heading" 
   })
 }
 
+test "a line in parentheses looks like a heading only without a number's name" with scenarios {
+  with_tool(() => {
+    expect run_command("-", input: "PANEL\n(page two)\n(big reveal)\n")
+      == CommandResult { stdout: one_panel_plan(0), stderr: "-:3: {printed_for_heading}" }
+  })
+}
+
 fn gets_heading_warning(line: Str) -> Bool {
   warnings_for(line) == [Remark { line: 5, message: no_panel }]
 }
