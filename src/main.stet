@@ -3,6 +3,7 @@ import cli
 import io
 import ./book { Book }
 import ./documents { Audience }
+import ./hints
 import ./layout { Limits, PageCount, Positive, Space }
 import ./parser
 import ./plain_text
@@ -72,17 +73,11 @@ fn run(options: Options) -> Outcome {
 
   claim before lay_out(given, script) { identical(given, options) and is_script_read(script) }
 
-  claim before report.hints(script, fitted, first_page, count) {
+  claim before hints.find(script, given, first_page, count) {
     is_script_read(script)
-      and is_as_asked(options, fitted.limits, first_page)
+      and is_as_asked(options, given.limits, first_page)
       and count == options.pages
-      and any lay_out returned planned { planned == fitted }
-  }
-
-  claim before report.count_hints(script, fitted, first_page) {
-    is_script_read(script)
-      and first_page == options.first_page
-      and any lay_out returned planned { planned == fitted }
+      and any lay_out returned planned { planned == given }
   }
 
   // Nothing is saved but that book's documents, and never over the script.
@@ -170,11 +165,7 @@ fn run(options: Options) -> Outcome {
   conflicts = report.conflicts(planned)
   tell(options, "warning", warnings.find(input.utf8_lossy(), script))
   tell(options, "conflict", conflicts)
-  if options.pages is not none {
-    tell(options, "hint", report.count_hints(script, planned, options.first_page))
-  }
-
-  tell(options, "hint", report.hints(script, planned, options.first_page, options.pages))
+  tell(options, "hint", hints.find(script, planned, options.first_page, options.pages))
   if conflicts.is_empty() { :planned } else { :conflicts }
 }
 

@@ -1,11 +1,8 @@
 // What the writer sees in the terminal: the plan, and remarks about lines of the script.
 import unicode
-import ./advice
+import ./hints as advice
 import ./book { Book, Page, Placed }
-import ./layout { PageCount, Positive }
 import ./parser { Mistakes }
-import ./planner
-import ./script { Script }
 import ./wording
 
 pub data Remark { line: Int, message: Text }
@@ -87,36 +84,4 @@ spec fn lines_of(remarks: [Remark]) -> [Int] { remarks.map(remark => remark.line
 
 spec fn conflict_lines(panels: [Placed]) -> [Int] {
   panels.flat_map(placed => placed.conflicts.map(_ => placed.panel.line))
-}
-
-// For a book that was made to a count, says if that's what costs it a reveal or a spread.
-pub fn count_hints(script: Script, book: Book, first_page: Positive) -> List<Remark> {
-  footprints = script.panels.map(panel => layout.footprint(panel))
-  free = planner.summary(footprints, book.limits, first_page)
-  if free.misplaced >= book.misplacements() { return [] }
-  message =
-    "without --pages, the story takes {free.pages.with_noun("page")} and has fewer conflicts"
-  [Remark { line: script.panels[0].line, message }]
-}
-
-// Says where to add panels. `planned` is the script's book, for this first page and count.
-pub fn hints(
-  script: Script,
-  planned: Book,
-  first_page: Positive,
-  count: PageCount?,
-) -> List<Remark> {
-  footprints = script.panels.map(panel => layout.footprint(panel))
-  gaps = advice.gaps(footprints, planned.limits, first_page)
-  var message = "add a panel just before this one, to make room for a page turn"
-
-  // The gaps take no account of a count, so the only way to know is to try them.
-  if count is not none and not gaps.is_empty() {
-    mended = book.paginate(advice.fill_gaps(script, gaps), planned.limits, first_page, count)
-    if conflicts(mended).size >= conflicts(planned).size {
-      message.add(", though that won't help at this page count")
-    }
-  }
-
-  gaps.map(at => Remark { line: script.panels[at].line, message })
 }

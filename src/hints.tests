@@ -1,8 +1,6 @@
 import server/scenarios { CommandResult, run_command, write_file }
 import ./command { Asked, run_drafts, with_tool }
 import ./drafts { Drafts }
-import ./planner
-import ./script
 
 fn is_clear(panels: [Footprint], limits: Limits, first_page: Positive) -> Bool {
   for page in planner.plan(panels, limits, first_page) {
@@ -199,17 +197,17 @@ test "at every count, a drawn script has the hints of its free plan, after any a
     (free, pages) = run_drafts(drawn, Asked { ..asked, pages: none })
     length = drafts.length(pages).with_noun("page")
     for count in 1..=min(2 * drawn.size + 1, 16) {
-      var fitted = run_drafts(drawn, Asked { ..asked, pages: count }).0
-      fitted.stderr = fitted.stderr.replace(in_vain, "")  // The next test is of that ending.
+      var counted = run_drafts(drawn, Asked { ..asked, pages: count }).0
+      counted.stderr = counted.stderr.replace(in_vain, "")  // The next test is of that ending.
       var expected = List<Text>()
-      if misplacements_told(free) < misplacements_told(fitted) {
+      if misplacements_told(free) < misplacements_told(counted) {
         expected.push(
           "-:{pages[0].panels[0].line}: hint: without --pages, the story takes {length} and has fewer conflicts"
         )
       }
 
-      expect hints_told(fitted) == expected + hints_told(free)
-      if count == drafts.length(pages) { expect fitted == free }
+      expect hints_told(counted) == expected + hints_told(free)
+      if count == drafts.length(pages) { expect counted == free }
     }
   })
 }
