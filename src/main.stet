@@ -3,6 +3,7 @@ import cli
 import io
 import ./book { Book }
 import ./documents { Audience }
+import ./formats { Format }
 import ./hints
 import ./layout { Limits, PageCount, Positive, Space }
 import ./parser
@@ -24,6 +25,10 @@ data Options {
 } where out is not none or not html, "--html needs --out"
 
 Options is cli.Cli { script as "SCRIPT", out as "-o --out FOLDER" }
+
+fn Options.format(self) -> Format {
+  if @html { :html } else { :text }
+}
 
 table Outcome | exit_code: u8 {
   planned     | 0
@@ -158,7 +163,9 @@ fn run(options: Options) -> Outcome {
       return :bad_input
     }
 
-    save_documents(options, planned, folder.path()) catch e { return give_up(:lost_output, e) }
+    save_documents(planned, folder.path(), options.format()) catch e {
+      return give_up(:lost_output, e)
+    }
   }
 
   io.write_stdout(report.page_plan(planned)) catch e { return give_up(:lost_output, e) }
@@ -203,7 +210,7 @@ spec fn is_document(
 ) -> Bool {
   document = documents.compose(planned, audience)
   options.out is some(folder)
-    and path == document_path(options, folder.path(), audience)
+    and path == document_path(folder.path(), audience, options.format())
     and text
       == if options.html {
         web_page.render(document).bytes
@@ -260,15 +267,14 @@ spec fn has_told_warnings() -> Bool {
   }
 }
 
-fn document_path(options: Options, folder: Path, audience: Audience) -> Path {
-  extension = if options.html { "html" } else { "txt" }
-  "{folder}/{audience.file_stem}.{extension}"
+fn document_path(folder: Path, audience: Audience, format: Format) -> Path {
+  "{folder}/{audience.file_stem}.{format.extension}"
 }
 
 fn first_obstacle(options: Options, folder: Path) -> (Path, Obstacle)? {
   for at, audience in Audience.all {
     invariant every done in Audience.all[..at] {
-      checked = document_path(options, folder, done)
+      checked = document_path(folder, done, options.format())
       has_found_no_script(checked)
         and has_found_nothing_to_lose(checked, options.html)
         and if options.script.path() is some(script) {
@@ -276,7 +282,7 @@ fn first_obstacle(options: Options, folder: Path) -> (Path, Obstacle)? {
         }
     }
 
-    path = document_path(options, folder, audience)
+    path = document_path(folder, audience, options.format())
     if obstacle_at(options, path) is some(obstacle) { return (path, obstacle) }
   }
 
@@ -288,7 +294,11 @@ fn obstacle_at(options: Options, path: Path) -> Obstacle? {
   if io.stat(path)?.kind is not some(:file) { return none }
   contents = io.read(path)
   if is_script(contents) { return :script }
-  if contents.is_empty() or begins_as_document(options, contents) { none } else { :other_text }
+  if contents.is_empty() or begins_as_document(contents, options.format()) {
+    none
+  } else {
+    :other_text
+  }
 }
 
 // An earlier document never passes for one, since its first lines are outside any panel.
@@ -298,24 +308,18 @@ fn is_script(contents: [u8]) -> Bool {
 }
 
 // This looks at bytes, since an editor may have changed a document's encoding or its line ends.
-fn begins_as_document(options: Options, contents: [u8]) -> Bool {
+fn begins_as_document(contents: [u8], format: Format) -> Bool {
   (first, some(rest)) = contents.cut('\n') else return false
-  second = without_return(rest.cut('\n').0)
-  if options.html {
-    web_page.is_head(without_return(first), second)
-  } else {
-    second == plain_text.key.bytes
-  }
+  format.is_head(without_return(first), without_return(rest.cut('\n').0))
 }
 
 fn without_return(line: [u8]) -> [u8] { line.strip_suffix("\r") else line }
 
-fn save_documents(options: Options, planned: Book, folder: Path) {
+fn save_documents(planned: Book, folder: Path, format: Format) {
   io.make_folders(folder)
   for audience in Audience.all {
-    document = documents.compose(planned, audience)
-    text = if options.html { web_page.render(document) } else { plain_text.render(document) }
-    io.save(document_path(options, folder, audience), text)
+    text = format.render(documents.compose(planned, audience))
+    io.save(document_path(folder, audience, format), text)
   }
 }
 

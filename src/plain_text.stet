@@ -2,12 +2,12 @@
 // wrapped, so that a letterer can copy a balloon in one piece.
 import ./documents { Document }
 
-// A document's second line. It's also how a later run knows that the file may be replaced.
-pub const key =
+// A document's second line, which tells its reader what the asterisks mean.
+const emphasis_legend =
   `In balloons: *italic*, **bold**, ***both***. \* is an asterisk, and \\ a backslash.`
 
 pub fn render(document: Document) -> Text {
-  var text = "{document.title}\n{key}\n"
+  var text = "{document.title}\n{emphasis_legend}\n"
   for block in document.blocks {
     text.add(match block {
       :page(heading) => "\n\n{heading}\n{"=".repeat(heading.size)}\n"
@@ -20,3 +20,6 @@ pub fn render(document: Document) -> Text {
 
   text
 }
+
+// Whether these are two lines that `render` may begin with. The first is a title, so any will do.
+pub fn is_head(_title: [u8], second: [u8]) -> Bool { second == emphasis_legend.bytes }

@@ -19,7 +19,7 @@ const cellar_script = """
 test "the artist's script has description and dialogue, by page" {
   expect render(composed(cellar_script, :artist)) == """
     The Door: Artist's script
-    {key}
+    {emphasis_legend}
 
 
     PAGE 1 (right): 2 panels, 5 words
@@ -55,7 +55,7 @@ test "the artist's script has description and dialogue, by page" {
 test "the lettering list has no description, and says which panels are silent" {
   expect render(composed("PANEL\nRain.\nPANEL\nMud.\n@MARA (thought): *Ugh.*", :letterer)) == """
     Lettering list
-    {key}
+    {emphasis_legend}
 
 
     PAGE 1 (right): 2 panels, 1 word

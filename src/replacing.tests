@@ -3,7 +3,7 @@ import server/scenarios { CommandResult, read_file, run_command, write_file }
 import ./command { one_panel_plan, refused, saved, story, story_plan, with_tool }
 
 // These are written out, and not taken from the code, since writers already have such documents.
-const key = `In balloons: *italic*, **bold**, ***both***. \* is an asterisk, and \\ a backslash.`
+const legend = `In balloons: *italic*, **bold**, ***both***. \* is an asterisk, and \\ a backslash.`
 const doctype = "<!doctype html>"
 const charset = `<meta charset="utf-8">`
 
@@ -50,9 +50,9 @@ test "no document replaces a script, even one that's only part of the input" wit
 
 test "a script is refused as one, though it begins as a document does" with scenarios {
   with_tool(() => {
-    write_file("o/lettering-list.txt", "PANEL\n{key}\n")
+    write_file("o/lettering-list.txt", "PANEL\n{legend}\n")
     expect run_command("- --out o", input: "PANEL\n") == refused_for_script("o/lettering-list.txt")
-    expect saved("o/lettering-list.txt") == "PANEL\n{key}\n"
+    expect saved("o/lettering-list.txt") == "PANEL\n{legend}\n"
     expect read_file("o/artist-script.txt") is none
   })
 }
@@ -69,7 +69,7 @@ test "a draft with a mistake in it is never replaced, and is named" with scenari
 
 test "a web page doesn't replace a file that begins as a text document does" with scenarios {
   with_tool(() => {
-    earlier = "Old: Artist's script\n{key}\n"
+    earlier = "Old: Artist's script\n{legend}\n"
     write_file("o/artist-script.html", earlier)
     expect run_command("- --html --out o", input: "PANEL\n")
       == refused_for_other_text("o/artist-script.html")
@@ -82,7 +82,7 @@ test "an earlier document and an empty file are replaced" with scenarios {
     write_file("s.txt", "PANEL\n")
     write_file(
       "o/artist-script.txt",
-      "Old: Artist's script\n{key}\n\n\nPAGE 1 (right): 1 panel, 0 words\n{"=".repeat(32)}\n\nPanel 1\n",
+      "Old: Artist's script\n{legend}\n\n\nPAGE 1 (right): 1 panel, 0 words\n{"=".repeat(32)}\n\nPanel 1\n",
     )
     write_file("o/lettering-list.txt", "")
     expect run_command("s.txt --out o") == CommandResult { stdout: one_panel_plan(0) }
@@ -96,16 +96,16 @@ test "a file is replaced just when it's empty or begins as its format's document
   with_tool(() => {
     // The last of each is the format whose documents begin that way.
     (text, format) = each(
-      ("\n{key}", "txt"),
-      ("\u{feff}Mine\r\n{key}\r\nMy edits.\r\n", "txt"),
+      ("\n{legend}", "txt"),
+      ("\u{feff}Mine\r\n{legend}\r\nMy edits.\r\n", "txt"),
       ("{doctype}\n{charset}", "html"),
       ("{doctype}\r\n{charset}\r\nMy edits.\r\n", "html"),
       ("\n", ""),
-      ("{key}\n", ""),
-      ("Mine\n\n{key}\n", ""),
-      ("Mine\n{key} Or so.\n", ""),
+      ("{legend}\n", ""),
+      ("Mine\n\n{legend}\n", ""),
+      ("Mine\n{legend} Or so.\n", ""),
       ("Mine\nIn balloons: nothing yet.\n", ""),
-      ("PANEL\n{key}\n", ""),  // It's a script too.
+      ("PANEL\n{legend}\n", ""),  // It's a script too.
       ("{doctype}\n<p>Mine\n", ""),
       ("Mine\n{charset}\n", ""),
       ("{doctype}\n{charset}<p>Mine\n", ""),
@@ -126,7 +126,7 @@ test "a file is replaced just when it's empty or begins as its format's document
 
 test "a draft in another encoding is kept, and a document in one is replaced" with scenarios {
   with_tool(() => {
-    (start, exit_code) = each(("PANEL\n@ZO", 2), ("Mine\n{key}\nZO", 0))
+    (start, exit_code) = each(("PANEL\n@ZO", 2), ("Mine\n{legend}\nZO", 0))
     var latin_1 = copy start.bytes
     latin_1.push(0xcb)
     write_file("out/artist-script.txt", latin_1)
