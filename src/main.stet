@@ -8,6 +8,7 @@ import ./hints
 import ./layout { Limits, PageCount, Positive, Space }
 import ./parser
 import ./plain_text
+import ./replacing { Obstacle }
 import ./report { Remark }
 import ./script { Script }
 import ./warnings
@@ -35,12 +36,6 @@ table Outcome | exit_code: u8 {
   conflicts   | 1
   bad_input   | 2
   lost_output | 3
-}
-
-// A file that a document mustn't replace.
-table Obstacle | description: Str {
-  script       | "a script"
-  other_text   | "a file that doesn't begin as one"
 }
 
 pub fn main() -> u8 {
@@ -189,6 +184,57 @@ fn lay_out(options: Options, script: Script) -> Book {
   book.paginate(script, limits, options.first_page, options.pages)
 }
 
+fn document_path(folder: Path, audience: Audience, format: Format) -> Path {
+  "{folder}/{audience.file_stem}.{format.extension}"
+}
+
+// Looks at the files that the documents would replace, and returns the first that has to be kept.
+fn first_obstacle(options: Options, folder: Path) -> (Path, Obstacle)? {
+  format = options.format()
+  for at, audience in Audience.all {
+    invariant every done in Audience.all[..at] {
+      checked = document_path(folder, done, format)
+      has_found_no_script(checked)
+        and has_found_nothing_to_lose(checked, options.html)
+        and if options.script.path() is some(script) {
+          io.is_same_file(script, checked) returned false
+        }
+    }
+
+    path = document_path(folder, audience, format)
+    if options.script.path() is some(script) and io.is_same_file(script, path) {
+      return (path, :script)
+    }
+
+    if io.stat(path)?.kind is not some(:file) { continue }
+    if replacing.obstacle_in(io.read(path), format) is some(obstacle) { return (path, obstacle) }
+  }
+
+  none
+}
+
+fn save_documents(planned: Book, folder: Path, format: Format) {
+  io.make_folders(folder)
+  for audience in Audience.all {
+    text = format.render(documents.compose(planned, audience))
+    io.save(document_path(folder, audience, format), text)
+  }
+}
+
+// Uses the FILE:LINE form that editors can jump to.
+fn tell(options: Options, label: Str, remarks: [Remark]) {
+  for remark in remarks {
+    io.print_error("{options.script.text()}:{remark.line}: {label}: {remark.message}")
+  }
+}
+
+fn give_up(outcome: Outcome, error: io.Error) -> Outcome {
+  io.print_error("pageturn: {error.unquoted()}")
+  outcome
+}
+
+// The rest are the terms that the claims above use.
+
 spec fn is_script_read(script: Script) -> Bool {
   any parser.parse(input) returned parsed {
     parsed == script and any io.Reader.read_all returned contents { contents == input }
@@ -265,72 +311,4 @@ spec fn has_told_warnings() -> Bool {
     is_script_read(script)
       and any tell(_, label, remarks) returned _ { label == "warning" and remarks == found }
   }
-}
-
-fn document_path(folder: Path, audience: Audience, format: Format) -> Path {
-  "{folder}/{audience.file_stem}.{format.extension}"
-}
-
-fn first_obstacle(options: Options, folder: Path) -> (Path, Obstacle)? {
-  for at, audience in Audience.all {
-    invariant every done in Audience.all[..at] {
-      checked = document_path(folder, done, options.format())
-      has_found_no_script(checked)
-        and has_found_nothing_to_lose(checked, options.html)
-        and if options.script.path() is some(script) {
-          io.is_same_file(script, checked) returned false
-        }
-    }
-
-    path = document_path(folder, audience, options.format())
-    if obstacle_at(options, path) is some(obstacle) { return (path, obstacle) }
-  }
-
-  none
-}
-
-fn obstacle_at(options: Options, path: Path) -> Obstacle? {
-  if options.script.path() is some(script) and io.is_same_file(script, path) { return :script }
-  if io.stat(path)?.kind is not some(:file) { return none }
-  contents = io.read(path)
-  if is_script(contents) { return :script }
-  if contents.is_empty() or begins_as_document(contents, options.format()) {
-    none
-  } else {
-    :other_text
-  }
-}
-
-// An earlier document never passes for one, since its first lines are outside any panel.
-fn is_script(contents: [u8]) -> Bool {
-  _ = parser.parse(contents) catch _ { return false }
-  true
-}
-
-// This looks at bytes, since an editor may have changed a document's encoding or its line ends.
-fn begins_as_document(contents: [u8], format: Format) -> Bool {
-  (first, some(rest)) = contents.cut('\n') else return false
-  format.is_head(without_return(first), without_return(rest.cut('\n').0))
-}
-
-fn without_return(line: [u8]) -> [u8] { line.strip_suffix("\r") else line }
-
-fn save_documents(planned: Book, folder: Path, format: Format) {
-  io.make_folders(folder)
-  for audience in Audience.all {
-    text = format.render(documents.compose(planned, audience))
-    io.save(document_path(folder, audience, format), text)
-  }
-}
-
-// Uses the FILE:LINE form that editors can jump to.
-fn tell(options: Options, label: Str, remarks: [Remark]) {
-  for remark in remarks {
-    io.print_error("{options.script.text()}:{remark.line}: {label}: {remark.message}")
-  }
-}
-
-fn give_up(outcome: Outcome, error: io.Error) -> Outcome {
-  io.print_error("pageturn: {error.unquoted()}")
-  outcome
 }
