@@ -3,7 +3,7 @@ import unicode
 import ./dialogue { EmphasisError }
 import ./footnotes
 import ./script { Balloon, Panel, Script }
-import ./syntax { Cue }
+import ./syntax { Cue, Indent }
 
 // Every mistake in a script, so that the writer can mend them all at once.
 pub data Mistakes { all: List<Mistake> }
@@ -42,9 +42,8 @@ pub fn Problem.message(self) -> Text {
   }
 }
 
-// A balloon whose text may go on in the next line. Many editors have a tab stop at every fourth
-// column, and show its @ at `narrow_indent`.
-data OpenBalloon { line: Int, indent: Int, narrow_indent: Int, cue: Cue }
+// A balloon whose text may go on in the next line.
+data OpenBalloon { line: Int, indent: Indent, cue: Cue }
 
 // A scene whose first panel is still to come.
 data OpenScene { line: Int, text: Text }
@@ -88,8 +87,7 @@ fn Parser.add_line(edit self, line: Int, text: Str) {
   }
 
   indent = syntax.indent_of(text)
-  narrow_indent = syntax.indent_of(text, tab_width: 4)
-  is_under_balloon = @open is some(open) and indent > open.indent
+  is_under_balloon = @open is some(open) and indent.is_past(open.indent)
   match read {
     :comment => {}
     :blank => @close_balloon()
@@ -109,16 +107,16 @@ fn Parser.add_line(edit self, line: Int, text: Str) {
     }
     :cue(cue) => {
       @close_balloon()
-      @open = OpenBalloon { line, indent, narrow_indent, cue }
+      @open = OpenBalloon { line, indent, cue }
     }
-    :prose(prose) => @add_prose(line, indent, narrow_indent, prose)
+    :prose(prose) => @add_prose(line, indent, prose)
   }
 }
 
-fn Parser.add_prose(edit self, line: Int, indent: Int, narrow_indent: Int, prose: Str) {
+fn Parser.add_prose(edit self, line: Int, indent: Indent, prose: Str) {
   if edit @open is some(open) {
     // A guess here would either letter description or leave dialogue unlettered.
-    if indent <= open.indent {
+    if not indent.is_past(open.indent) {
       @close_balloon()
       return @refuse(line, :unclear_continuation)
     }
@@ -127,7 +125,7 @@ fn Parser.add_prose(edit self, line: Int, indent: Int, narrow_indent: Int, prose
     open.cue.text.add(prose)
 
     // The balloon keeps the line, so that it isn't also refused as empty or unclosed.
-    if narrow_indent <= open.narrow_indent { @refuse(line, :unclear_tabs) }
+    if not indent.is_clearly_past(open.indent) { @refuse(line, :unclear_tabs) }
   } else if @scene is not none {
     @refuse(line, :before_scene_panel)
   } else if edit @script.panels.last() is some(panel) {

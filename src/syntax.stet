@@ -64,9 +64,23 @@ pub fn split_indent(line: Str) -> (Str, Str) {
   unicode.split_prefix_where(line, c => c.is_space() or unicode.is_default_ignorable(c))
 }
 
-// In columns.
-pub fn indent_of(line: Str, tab_width: Int = 8) -> Int {
+// How many columns in a line starts. Editors have a tab stop at every eighth or every fourth.
+pub type Indent { with_wide_tabs: Int, with_narrow_tabs: Int }
+
+pub fn indent_of(line: Str) -> Indent {
   (indent, _) = split_indent(line)
+  Indent { with_wide_tabs: columns_in(indent, 8), with_narrow_tabs: columns_in(indent, 4) }
+}
+
+// Whether this is further in than `other`, with the wide tabs that a script is read by.
+pub fn Indent.is_past(self, other: Indent) -> Bool { @with_wide_tabs > other.with_wide_tabs }
+
+// Whether it's further in with narrow tabs too, and so in any editor.
+pub fn Indent.is_clearly_past(self, other: Indent) -> Bool {
+  @is_past(other) and @with_narrow_tabs > other.with_narrow_tabs
+}
+
+fn columns_in(indent: Str, tab_width: Int) -> Int {
   var columns = 0
   for c in indent.chars {
     columns += if c == '\t' {

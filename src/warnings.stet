@@ -4,7 +4,7 @@
 import unicode
 import ./report { Remark }
 import ./script { Script }
-import ./syntax
+import ./syntax { Indent }
 
 const no_at = `this looks like a balloon, but has no @. If that's right, begin the line with \`
 
@@ -54,7 +54,7 @@ fn about_prose(text: Str, script: Script) -> List<Remark> {
   var remarks = List<Remark>()
 
   // The indent of the last @, until a heading or description comes after it.
-  var cue_indent: Int? = none, has_balloon_ended = false
+  var cue_indent: Indent? = none, has_balloon_ended = false
   for index, typed in text.lines() {
     line = index + 1
     if line < script.panels[0].line { continue }
@@ -68,7 +68,7 @@ fn about_prose(text: Str, script: Script) -> List<Remark> {
         has_balloon_ended = false
       }
       :prose(prose) => {
-        ended_cue_indent: Int? = if has_balloon_ended { cue_indent.take() } else { none }
+        ended_cue_indent: Indent? = if has_balloon_ended { cue_indent.take() } else { none }
         if warning_for(typed, prose, speakers, ended_cue_indent) is some(message) {
           remarks.push(Remark { line, message })
         }
@@ -80,11 +80,14 @@ fn about_prose(text: Str, script: Script) -> List<Remark> {
 }
 
 // `cue_indent` is that of the balloon above, if this is the first description after one.
-fn warning_for(typed: Str, prose: Str, speakers: Set<Text>, cue_indent: Int?) -> Text? {
+fn warning_for(typed: Str, prose: Str, speakers: Set<Text>, cue_indent: Indent?) -> Text? {
   if syntax.split_indent(typed).1.starts_with(`\`) { return none }
   if looks_like_heading(prose) or looks_like_scene(prose) { return no_panel }
   if looks_like_balloon(prose, speakers) { return no_at }
-  if cue_indent is some(indent) and syntax.indent_of(typed) > indent { return second_paragraph }
+  if cue_indent is some(indent) and syntax.indent_of(typed).is_past(indent) {
+    return second_paragraph
+  }
+
   none
 }
 
