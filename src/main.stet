@@ -165,7 +165,7 @@ fn run(options: Options) -> Outcome {
 
   io.write_stdout(report.page_plan(planned)) catch e { return give_up(:lost_output, e) }
   conflicts = report.conflicts(planned)
-  tell(options, "warning", warnings.find(input.utf8_lossy(), script))
+  tell(options, "warning", warnings.find(script))
   tell(options, "conflict", conflicts)
   tell(options, "hint", hints.find(script, planned, options.first_page, options.pages))
   if conflicts.is_empty() { :planned } else { :conflicts }
@@ -307,7 +307,7 @@ spec fn has_told_conflicts(planned: Book) -> Bool {
 }
 
 spec fn has_told_warnings() -> Bool {
-  any warnings.find(_, script) returned found {
+  any warnings.find(script) returned found {
     is_script_read(script)
       and any tell(_, label, remarks) returned _ { label == "warning" and remarks == found }
   }

@@ -2,7 +2,7 @@
 import unicode
 import ./dialogue { EmphasisError }
 import ./footnotes
-import ./script { Balloon, Panel, Script }
+import ./script { Balloon, Panel, Prose, Script }
 import ./syntax { Cue, Indent }
 
 // Every mistake in a script, so that the writer can mend them all at once.
@@ -51,6 +51,7 @@ data OpenScene { line: Int, text: Text }
 type Parser {
   script: Script = Script { title: none, panels: [] },
   open: OpenBalloon? = none,
+  closed_indent: Indent? = none,  // of the last balloon, until description or a heading follows it
   scene: OpenScene? = none,
   mistakes: List<Mistake> = [],
 }
@@ -102,6 +103,7 @@ fn Parser.add_line(edit self, line: Int, text: Str) {
     :heading(heading) => {
       if is_under_balloon { @refuse(line, :heading_in_balloon) }
       @close_balloon()
+      @closed_indent = none
       scene = @scene.take()?.text
       @script.panels.push(Panel { line, scene, scale: heading.scale, is_reveal: heading.is_reveal })
     }
@@ -109,7 +111,16 @@ fn Parser.add_line(edit self, line: Int, text: Str) {
       @close_balloon()
       @open = OpenBalloon { line, indent, cue }
     }
-    :prose(prose) => @add_prose(line, indent, prose)
+    :prose(prose) => {
+      is_second_paragraph =
+        @open is none and @closed_indent.take() is some(above) and indent.is_past(above)
+      @add_prose(line, indent, prose)
+
+      // What comes before the first panel is the title.
+      if not (@script.panels.is_empty() or syntax.is_escaped(text)) {
+        @script.prose.push(Prose { line, text: prose, is_second_paragraph })
+      }
+    }
   }
 }
 
@@ -147,7 +158,8 @@ fn title_in(prose: Str) -> Str? {
 }
 
 fn Parser.close_balloon(edit self) {
-  OpenBalloon { line, cue, .. } = @open.take() else return
+  OpenBalloon { line, indent, cue } = @open.take() else return
+  @closed_indent = indent
   if cue.text.is_empty() { return @refuse(line, :empty_balloon) }
   words = footnotes.parse(cue.text, is_caption: cue.kind is :caption) catch error {
     return @refuse(line, :bad_emphasis(error))

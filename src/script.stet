@@ -1,7 +1,20 @@
 // A comic script, as the writer meant it, before it has any pages.
 import ./dialogue { Dialogue }
 
-pub data Script { title: Text?, panels: List<Panel> }
+pub data Script {
+  title: Text?,
+  panels: List<Panel>,
+  prose: List<Prose> = [],  // which only the warnings read
+}
+
+// A line of description, or a balloon's later line, that the writer may have meant as something
+// else. One that begins with a \ is plainly text, and isn't listed.
+pub data Prose {
+  line: Int,
+  text: Text,
+  // It's the first description after a balloon, and is further in than that balloon's @.
+  is_second_paragraph: Bool,
+}
 
 pub data Panel {
   line: Int,            // where its heading is in the script's file

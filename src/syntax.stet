@@ -54,13 +54,16 @@ pub fn read_line(line: Str) -> Line {
   :prose(text)
 }
 
+// Whether the writer has put a \ before the line's text.
+pub fn is_escaped(line: Str) -> Bool { split_indent(line).1.starts_with(`\`) }
+
 pub fn split_first_word(text: Str) -> (Str, Str) {
   unicode.split_prefix_where(text, c => unicode.is_letter(c))
 }
 
 // Returns a line's indent, and the rest of it. What can't be seen, such as a byte order mark, is
 // part of the indent, so that it can't turn a heading, a balloon or a comment into description.
-pub fn split_indent(line: Str) -> (Str, Str) {
+fn split_indent(line: Str) -> (Str, Str) {
   unicode.split_prefix_where(line, c => c.is_space() or unicode.is_default_ignorable(c))
 }
 

@@ -3,8 +3,8 @@
 // and a mark on the wrong line would spoil a reveal.
 import unicode
 import ./report { Remark }
-import ./script { Script }
-import ./syntax { Indent }
+import ./script { Prose, Script }
+import ./syntax
 
 const no_at = `this looks like a balloon, but has no @. If that's right, begin the line with \`
 
@@ -16,12 +16,11 @@ const second_paragraph = "this line is description, so it won't be lettered. "
 
 const in_word = `this balloon has emphasis inside a word. For a plain asterisk, write \*`
 
-// `script` is what the parser made of `text`.
-pub fn find(text: Str, script: Script) -> List<Remark> {
+pub fn find(script: Script) -> List<Remark> {
   claim warns_of_each_balloon(result, script)
   claim every i in 1..result.size { result[i - 1].line <= result[i].line }
 
-  (about_balloons(script) + about_prose(text, script)).sorted_by(remark => remark.line)
+  (about_balloons(script) + about_prose(script)).sorted_by(remark => remark.line)
 }
 
 spec fn warns_of_each_balloon(remarks: [Remark], script: Script) -> Bool {
@@ -49,45 +48,18 @@ fn about_balloons(script: Script) -> List<Remark> {
   remarks
 }
 
-fn about_prose(text: Str, script: Script) -> List<Remark> {
+fn about_prose(script: Script) -> List<Remark> {
   speakers = speakers_in(script)
-  var remarks = List<Remark>()
-
-  // The indent of the last @, until a heading or description comes after it.
-  var cue_indent: Indent? = none, has_balloon_ended = false
-  for index, typed in text.lines() {
-    line = index + 1
-    if line < script.panels[0].line { continue }
-    read = syntax.read_line(typed) catch _ { panic("the parser accepted every line") }
-    match read {
-      :comment => {}
-      :blank => has_balloon_ended = true
-      :scene(_) | :heading(_) => cue_indent = none
-      :cue(_) => {
-        cue_indent = syntax.indent_of(typed)
-        has_balloon_ended = false
-      }
-      :prose(prose) => {
-        ended_cue_indent: Indent? = if has_balloon_ended { cue_indent.take() } else { none }
-        if warning_for(typed, prose, speakers, ended_cue_indent) is some(message) {
-          remarks.push(Remark { line, message })
-        }
-      }
-    }
-  }
-
-  remarks
+  script.prose.filter_map(prose => {
+    message = try warning_for(prose, speakers)
+    Remark { line: prose.line, message }
+  })
 }
 
-// `cue_indent` is that of the balloon above, if this is the first description after one.
-fn warning_for(typed: Str, prose: Str, speakers: Set<Text>, cue_indent: Indent?) -> Text? {
-  if syntax.split_indent(typed).1.starts_with(`\`) { return none }
-  if looks_like_heading(prose) or looks_like_scene(prose) { return no_panel }
-  if looks_like_balloon(prose, speakers) { return no_at }
-  if cue_indent is some(indent) and syntax.indent_of(typed).is_past(indent) {
-    return second_paragraph
-  }
-
+fn warning_for(prose: Prose, speakers: Set<Text>) -> Text? {
+  if looks_like_heading(prose.text) or looks_like_scene(prose.text) { return no_panel }
+  if looks_like_balloon(prose.text, speakers) { return no_at }
+  if prose.is_second_paragraph { return second_paragraph }
   none
 }
 

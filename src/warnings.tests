@@ -14,8 +14,7 @@ const printed_for_heading =
 
 // The line that's given is the script's fifth.
 fn warnings_for(line: Str) -> List<Remark> {
-  text = "TITLE: Rain\nPANEL\n@Zoë: Hello.\n\n{line}"
-  find(text, parser.parse(text))
+  find(parser.parse("TITLE: Rain\nPANEL\n@Zoë: Hello.\n\n{line}"))
 }
 
 // A missing @
@@ -304,7 +303,7 @@ test "every short balloon is warned of just when its style changes inside a word
     read = parser.parse(text) catch _ { continue }
     spans = read.panels[0].balloons[0].dialogue.spans
     is_in_word = any at in 1..spans.size { changes_style_in_word(spans[at - 1], spans[at]) }
-    expect (text, find(text, read).map(it => it.line)) == (text, if is_in_word { [2] } else { [] })
+    expect (text, find(read).map(it => it.line)) == (text, if is_in_word { [2] } else { [] })
   }
 }
 
@@ -449,7 +448,7 @@ test "every short script gets just the warnings that its lines call for, in line
       }
     }
 
-    found = find(text, read)
+    found = find(read)
     expect (text, found.map(remark => remark.line)) == (text, expected.map(((line, _)) => line))
     for at, remark in found { expect remark.message.contains(expected[at].1) }
   }
