@@ -152,10 +152,15 @@ fn split_cue(line: Str) -> (Str, Str, Str)? {
   (name, directions, unicode.trim(text))
 }
 
+// Cuts a line just before its first colon or parenthesis.
+pub fn split_label(line: Str) -> (Str, Str) {
+  unicode.split_prefix_where(line, c => c is not ':' | '(')
+}
+
 // Returns a speaker's name, and the rest of the line from the colon or parenthesis that ends it.
 // There's no name if it would end inside a time, such as 3:00, since its own colon is then missing.
 pub fn split_name(line: Str) -> (Str, Str)? {
-  (name, rest) = unicode.split_prefix_where(line, c => c is not ':' | '(')
+  (name, rest) = split_label(line)
   if name.bytes.last() is some('0'..='9') and rest.bytes is [':', '0'..='9', ..] { return none }
   (unicode.trim(name), rest)
 }

@@ -6,9 +6,9 @@ import ./report { Remark }
 import ./script { Prose, Script }
 import ./syntax
 
-const no_at = `this looks like a balloon, but has no @. If that's right, begin the line with \`
+const missing_at = `this looks like a balloon, but has no @. If that's right, begin the line with \`
 
-const no_panel = "this looks like a heading, but only a PANEL or SCENE line is one. "
+const not_a_heading = "this looks like a heading, but only a PANEL or SCENE line is one. "
   + `If that's right, begin the line with \`
 
 const second_paragraph = "this line is description, so it won't be lettered. "
@@ -57,8 +57,8 @@ fn about_prose(script: Script) -> List<Remark> {
 }
 
 fn warning_for(prose: Prose, speakers: Set<Text>) -> Text? {
-  if looks_like_heading(prose.text) or looks_like_scene(prose.text) { return no_panel }
-  if looks_like_balloon(prose.text, speakers) { return no_at }
+  if looks_like_heading(prose.text) or looks_like_scene(prose.text) { return not_a_heading }
+  if looks_like_balloon(prose.text, speakers) { return missing_at }
   if prose.is_second_paragraph { return second_paragraph }
   none
 }
@@ -75,42 +75,53 @@ fn speakers_in(script: Script) -> Set<Text> {
   speakers
 }
 
+// What a word may do in a line that looks like a heading.
+table WordKind | names_heading: Bool | allowed_in_label: Bool | allowed_in_aside: Bool {
+  singular     | true                | true                   | true
+  plural       | true                | true                   | false
+  filler       | false               | true                   | false
+  other        | false               | false                  | false
+}
+
+// A line is judged by its label, such as "PAGE TWO" in "PAGE TWO (big): Rain." With no words there,
+// it's an aside, such as "(big reveal)", and is judged whole. Either way, some word has to name a
+// heading, and all of them have to be allowed there.
 fn looks_like_heading(prose: Str) -> Bool {
-  (label, rest) = unicode.split_prefix_where(prose, c => c is not ':' | '(')
-  words = words_in(label)
-  if words.is_empty() { return has_only_heading_words(rest) }  // as in "(big reveal)"
-  words.all(word => names_heading(word.lower_ascii()) or is_filler(word.lower_ascii()))
-    and words.any(word => names_heading(word.lower_ascii()))
+  (label, _) = syntax.split_label(prose)
+  is_aside = not has_letter(label)
+  judged = if is_aside { prose } else { label }
+  var is_named = false
+  for word in unicode.split_where(judged, c => not unicode.is_letter(c)) {
+    if word.is_empty() { continue }
+    kind = kind_of(word)
+    is_allowed = if is_aside { kind.allowed_in_aside } else { kind.allowed_in_label }
+    if not is_allowed { return false }
+    if kind.names_heading { is_named = true }
+  }
+
+  is_named
 }
 
-fn has_only_heading_words(text: Str) -> Bool {
-  words = words_in(text)
-  not words.is_empty() and words.all(word => is_heading_word(word.lower_ascii()))
-}
-
-fn words_in(text: Str) -> List<Str> {
-  unicode.split_where(text, c => not unicode.is_letter(c)).filter(word => not word.is_empty())
-}
-
-fn names_heading(word: Str) -> Bool { is_heading_word(word) or word is "panels" | "pages" }
-
-fn is_heading_word(word: Str) -> Bool {
-  word is "panel" | "page" | "big" | "splash" | "spread" | "reveal"
-}
-
-// A hyphen separates words, so these spell every number up to ninety-nine.
-fn is_filler(word: Str) -> Bool {
-  word is "double" | "full" | "and"
-    or word is "one" | "two" | "three" | "four" | "five" | "six" | "seven" | "eight" | "nine"
-    or word is "ten" | "eleven" | "twelve" | "thirteen" | "fourteen" | "fifteen" | "sixteen"
-    or word is "seventeen" | "eighteen" | "nineteen"
-    or word is "twenty" | "thirty" | "forty" | "fifty" | "sixty" | "seventy" | "eighty" | "ninety"
+fn kind_of(word: Str) -> WordKind {
+  match word.lower_ascii() {
+    "panel" | "page" | "big" | "splash" | "spread" | "reveal" => :singular
+    "panels" | "pages" => :plural
+    "double" | "full" | "and" => :filler
+    // A hyphen separates words, so these spell every number up to ninety-nine.
+    "one" | "two" | "three" | "four" | "five" | "six" | "seven" | "eight" | "nine" => :filler
+    "ten" | "eleven" | "twelve" | "thirteen" | "fourteen" | "fifteen" | "sixteen" => :filler
+    "seventeen" | "eighteen" | "nineteen" => :filler
+    "twenty" | "thirty" | "forty" | "fifty" | "sixty" | "seventy" | "eighty" | "ninety" => :filler
+    else => :other
+  }
 }
 
 fn looks_like_scene(prose: Str) -> Bool {
   (first_word, rest) = syntax.split_first_word(prose)
-  first_word is "Scene" | "scene" and not rest.cut(':').0.chars.any(c => unicode.is_letter(c))
+  first_word is "Scene" | "scene" and not has_letter(rest.cut(':').0)
 }
+
+fn has_letter(text: Str) -> Bool { text.chars.any(c => unicode.is_letter(c)) }
 
 fn looks_like_balloon(prose: Str, speakers: Set<Text>) -> Bool {
   (name, rest) = syntax.split_name(prose) else return false

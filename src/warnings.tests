@@ -22,7 +22,7 @@ fn warnings_for(line: Str) -> List<Remark> {
 test "a balloon without its @ gets a warning" {
   expect warnings_for(
     each("JON: Hi.", "ZOË (off): Hi.", "zoë: Hi.", "Caption: Later.", "sfx: krak")
-  ) == [Remark { line: 5, message: no_at }]
+  ) == [Remark { line: 5, message: missing_at }]
 }
 
 test "a balloon without its @ gets a warning, though it has two pairs of parentheses"
@@ -44,7 +44,7 @@ table Aside | typed: Str {
 test "parentheses after a name never change whether it's warned of" (asides: List<Aside>) {
   typed = asides.map(aside => aside.typed).join("")
   for name in ["JON", "GUARD 2", "Zoë", "caption"] {
-    expect warnings_for("{name}{typed}: Run (now).") == [Remark { line: 5, message: no_at }]
+    expect warnings_for("{name}{typed}: Run (now).") == [Remark { line: 5, message: missing_at }]
     expect warnings_for("\\{name}{typed}: Run.") == []
     expect warnings_for("{name}{typed}") == []
     expect warnings_for("{name}{typed} has a sign{typed}: RUN.") == []
@@ -54,7 +54,7 @@ test "parentheses after a name never change whether it's warned of" (asides: Lis
 }
 
 test "a parenthesis too many in a direction doesn't hide a missing @" {
-  expect warnings_for("JON (off (weak): Run.") == [Remark { line: 5, message: no_at }]
+  expect warnings_for("JON (off (weak): Run.") == [Remark { line: 5, message: missing_at }]
 }
 
 test "every short line has a speaker just when its first colon isn't inside a number" {
@@ -65,7 +65,7 @@ test "every short line has a speaker just when its first colon isn't inside a nu
     has_speaker = not (["0", "9"].any(digit => before.ends_with(digit))
       and ["0", "9"].any(digit => after.starts_with(digit)))
 
-    expect (line, warnings_for(line).map(it => it.message == no_at))
+    expect (line, warnings_for(line).map(it => it.message == missing_at))
       == (line, if has_speaker { [true] } else { [] })
     if has_speaker {
       balloon = parser.parse("PANEL\n@{line}").panels[0].balloons[0]
@@ -77,7 +77,7 @@ test "every short line has a speaker just when its first colon isn't inside a nu
 }
 
 test "a colon after parentheses ends a name, even with digits around them" {
-  expect warnings_for("GUARD 2 (at 9:05):9 sharp.") == [Remark { line: 5, message: no_at }]
+  expect warnings_for("GUARD 2 (at 9:05):9 sharp.") == [Remark { line: 5, message: missing_at }]
   expect warnings_for("@GUARD 2 (at 9:05):9 sharp.") == []
 }
 
@@ -97,7 +97,7 @@ test "a time gets no warning in description, and is fine in a balloon" with scen
 
 test "a mark on a line of its own gets a warning" {
   expect warnings_for(each("REVEAL", "(big reveal)", "panel 2 spread", "PAGE 3", "Splash"))
-    == [Remark { line: 5, message: no_panel }]
+    == [Remark { line: 5, message: not_a_heading }]
 }
 
 test "a mistyped heading stays description, and gets the warning for a heading" with scenarios {
@@ -130,7 +130,7 @@ test "a line in parentheses looks like a heading only without a number's name" w
 }
 
 fn gets_heading_warning(line: Str) -> Bool {
-  warnings_for(line) == [Remark { line: 5, message: no_panel }]
+  warnings_for(line) == [Remark { line: 5, message: not_a_heading }]
 }
 
 type Meaning = singular | plural | filler | other
@@ -199,7 +199,7 @@ test "the warning for a heading comes in place of any other" {
 
 test "a scene's line that isn't in capitals gets the warning for a heading" {
   expect warnings_for(each("Scene 2: The roof", "scene 2", "Scene", "Scene: night", "  scene (2)."))
-    == [Remark { line: 5, message: no_panel }]
+    == [Remark { line: 5, message: not_a_heading }]
 }
 
 test "a real scene's line gets no warning, and nor does a sentence about a scene" {
