@@ -56,7 +56,7 @@ pub fn paginate(
   // So the writer is told of no more early reveals and split spreads than any other breaks have.
   // With a count, that's any others of the same length.
   spec outline = script.panels.map(panel => layout.footprint(panel))
-  claim every other: List<layout.Page> {
+  claim every other: List<layout.PlannedPage> {
     if layout.is_division(outline, other, limits, first_page)
         and (count is none or preferences.length(outline, other) == result.length()) {
       result.pages.sum(page => misplacements_marked(page)) <= layout.misplaced(outline, other)
@@ -65,7 +65,7 @@ pub fn paginate(
 
   // The writer gets the pages that were asked for if any breaks allow it, and else the nearest
   // count.
-  claim every other: List<layout.Page> {
+  claim every other: List<layout.PlannedPage> {
     if layout.is_division(outline, other, limits, first_page) and count is some(asked) {
       preferences.is_as_near(result.length(), preferences.length(outline, other), asked)
     }
@@ -130,7 +130,7 @@ pub fn paginate(
       == preferences.length(footprints, planned[..at + 1])
         + preferences.length(footprints, planned[at + 1..])
     prove (preferences.length(footprints, planned[at + 1..]) == 0) == (at + 1 == planned.size)
-    proof fitting_keeps_limits(script.panels, footprints, page.first, page.end, limits)
+    proof panels_keep_limits(script.panels, footprints, page.first, page.end, limits)
     proof misplacements_agree(script.panels, footprints, page, limits)
     var filled = fill_page(page.number, script.panels[page.first..page.end], limits)
     if count is some(asked) { filled.mark_miss(first_page, total, asked) }
@@ -155,7 +155,7 @@ fn page_breaks(
   limits: Limits,
   first_page: Positive,
   count: PageCount?,
-) -> List<layout.Page> {
+) -> List<layout.PlannedPage> {
   asked = count else return planner.plan(panels, limits, first_page)
   planner.plan_to_count(panels, limits, first_page, asked)
 }
@@ -318,7 +318,7 @@ pub fn words_allowed(panel: Panel, limits: Limits) -> Int {
 }
 
 // The limits that the planner kept for the footprints hold for the panels themselves.
-proof fn fitting_keeps_limits(
+proof fn panels_keep_limits(
   panels: [Panel],
   footprints: [Footprint],
   first: Int,
@@ -358,7 +358,7 @@ proof fn sums_agree(panels: [Panel], footprints: [Footprint], limits: Limits) {
 proof fn misplacements_agree(
   panels: [Panel],
   footprints: [Footprint],
-  page: layout.Page,
+  page: layout.PlannedPage,
   limits: Limits,
 ) {
   require footprints.size == panels.size, layout.fits(footprints, page.first, page.end, limits)

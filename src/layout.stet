@@ -26,8 +26,8 @@ pub fn footprint(panel: Panel) -> Footprint {
   }
 }
 
-// Holds the panels in first..end. A spread is one Page, which takes two numbers.
-pub data Page { number: Int, first: Size, end: Size }
+// A page as the planner sees it: the panels in first..end. A spread is one, with two numbers.
+pub data PlannedPage { number: Int, first: Size, end: Size }
 
 // A book opens on page 1, which is on the right, so a turn always shows an even page on the left.
 pub fn is_left_hand(page_number: Int) -> Bool {
@@ -74,7 +74,7 @@ pub spec fn is_within(panels: [Footprint], limits: Limits) -> Bool {
 // Each page fits, and takes up the panels and the numbering where the page before it left off.
 pub spec fn is_division(
   panels: [Footprint],
-  pages: [Page],
+  pages: [PlannedPage],
   limits: Limits,
   first_page: Int,
 ) -> Bool {
@@ -86,13 +86,13 @@ pub spec fn is_division(
     and (every i in 1..pages.size { follows(panels, pages[i - 1], pages[i]) })
 }
 
-pub spec fn follows(panels: [Footprint], page: Page, next: Page) -> Bool {
+pub spec fn follows(panels: [Footprint], page: PlannedPage, next: PlannedPage) -> Bool {
   is_spread = page.first < panels.size and panels[page.first].scale is :spread
   next.first == page.end and next.number == page.number + if is_spread { 2 } else { 1 }
 }
 
 // Counts the reveals that don't open a left-hand page, and the spreads that don't start on one.
-pub spec fn misplaced(panels: [Footprint], pages: [Page]) -> Int {
+pub spec fn misplaced(panels: [Footprint], pages: [PlannedPage]) -> Int {
   pages.sum(page => misplaced_on(panels, page.first, page.end, page.number % 2 == 0))
 }
 

@@ -3,10 +3,10 @@
 // All that the earlier pages can do to the later ones is decide whether they start on the left or
 // on the right. So the planner works back from the last panel, and finds for each panel and each
 // side the best page that starts there.
-part fitting
+part page_count
 
 import ./layout {
-  Footprint, Limits, Page, PageCount, Positive, fits, follows, is_division, misplaced,
+  Footprint, Limits, PageCount, PlannedPage, Positive, fits, follows, is_division, misplaced,
 }
 import ./preferences {
   Rating, added, is_as_near, is_no_worse, length, misplacements, rating, rating_on, width,
@@ -43,22 +43,22 @@ fn Choices.on(self, is_left: Bool) -> Choice {
   if is_left { @left } else { @right }
 }
 
-pub fn plan(panels: [Footprint], limits: Limits, first_page: Positive) -> List<Page> {
+pub fn plan(panels: [Footprint], limits: Limits, first_page: Positive) -> List<PlannedPage> {
   claim is_division(panels, result, limits, first_page)
-  claim every other: List<Page> {
+  claim every other: List<PlannedPage> {
     if is_division(panels, other, limits, first_page) {
       misplaced(panels, result) <= misplaced(panels, other)
     }
   }
 
-  claim every other: List<Page> {
+  claim every other: List<PlannedPage> {
     if is_division(panels, other, limits, first_page) {
       is_no_worse(rating(panels, result, limits), rating(panels, other, limits))
     }
   }
 
   // The writer never gets a longer plan than the same conflicts need.
-  claim every other: List<Page> {
+  claim every other: List<PlannedPage> {
     if is_division(panels, other, limits, first_page)
         and misplacements(panels, other) == misplacements(panels, result) {
       length(panels, result) <= length(panels, other)
@@ -67,7 +67,7 @@ pub fn plan(panels: [Footprint], limits: Limits, first_page: Positive) -> List<P
 
   best = best_choices(panels, limits)
   spec least = to_come(best, 0, first_page % 2 == 0)
-  prove every other: List<Page> {
+  prove every other: List<PlannedPage> {
     if is_division(panels, other, limits, first_page) {
       is_no_worse(least, rating(panels, other, limits))
     }
@@ -75,14 +75,14 @@ pub fn plan(panels: [Footprint], limits: Limits, first_page: Positive) -> List<P
     none_is_better(panels, limits, best, other, first_page)
   }
 
-  var pages = List<Page>(), first: Size = 0, number: Int = first_page
+  var pages = List<PlannedPage>(), first: Size = 0, number: Int = first_page
   while first < panels.size {
     invariant if pages.size == 0 {
       first == 0 and number == first_page
     } else {
       pages[0].first == 0
         and pages[0].number == first_page
-        and follows(panels, pages[pages.size - 1], Page { number, first, end: first })
+        and follows(panels, pages[pages.size - 1], PlannedPage { number, first, end: first })
     }
 
     invariant every page in pages { fits(panels, page.first, page.end, limits) }
@@ -90,8 +90,8 @@ pub fn plan(panels: [Footprint], limits: Limits, first_page: Positive) -> List<P
     invariant added(rating(panels, pages, limits), to_come(best, first, number % 2 == 0)) == least
 
     end = best[first].on(layout.is_left_hand(number)).end
-    proof preferences.adds_up(panels, pages, Page { number, first, end }, limits)
-    pages.push(Page { number, first, end })
+    proof preferences.adds_up(panels, pages, PlannedPage { number, first, end }, limits)
+    pages.push(PlannedPage { number, first, end })
     number += layout.pages_taken(panels[first].scale)
     first = end
   }
@@ -305,7 +305,7 @@ proof fn none_is_better(
   panels: [Footprint],
   limits: Limits,
   best: [Choices],
-  pages: [Page],
+  pages: [PlannedPage],
   first_page: Int,
 ) {
   require is_solved(panels, limits, best, 0)
@@ -322,7 +322,7 @@ proof fn no_ending_is_better(
   panels: [Footprint],
   limits: Limits,
   best: [Choices],
-  pages: [Page],
+  pages: [PlannedPage],
   first_page: Int,
   from: Int,
 ) {

@@ -237,7 +237,7 @@ type Story = List<Sketch> where it.size <= 9
 
 data Scored { score: Score, sizes: List<Size> }
 
-fn expect_best(panels: [Footprint], pages: [Page], rivals: [Scored]) {
+fn expect_best(panels: [Footprint], pages: [PlannedPage], rivals: [Scored]) {
   expect pages.flat_map(page => copy panels[page.first..page.end]) == panels
   best = rivals.map(it => it.score).min()
 

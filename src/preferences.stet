@@ -1,6 +1,6 @@
 // What makes one division of a story better than another. The planner is proved to find the best,
 // so don't share this with its Cost.
-import ./layout { Footprint, Limits, Page }
+import ./layout { Footprint, Limits, PlannedPage }
 
 pub spec data Rating {
   misplaced: Int,
@@ -19,7 +19,7 @@ pub spec fn is_no_worse(a: Rating, b: Rating) -> Bool {
   a.unevenness <= b.unevenness
 }
 
-pub spec fn rating(panels: [Footprint], pages: [Page], limits: Limits) -> Rating {
+pub spec fn rating(panels: [Footprint], pages: [PlannedPage], limits: Limits) -> Rating {
   unevenness = pages.sum(page => squared(spare_room(panels, page.first, page.end, limits)))
   rated(panels, misplacements(panels, pages), length(panels, pages), unevenness)
 }
@@ -49,7 +49,7 @@ spec fn rated(panels: [Footprint], found: [Misplacement], pages: Int, unevenness
 // An early reveal or a split spread, at its panel's position in the story.
 pub spec data Misplacement { at: Int, is_split_spread: Bool }
 
-pub spec fn misplacements(panels: [Footprint], pages: [Page]) -> [Misplacement] {
+pub spec fn misplacements(panels: [Footprint], pages: [PlannedPage]) -> [Misplacement] {
   decreases pages.size
   claim result.size == layout.misplaced(panels, pages)
 
@@ -76,7 +76,7 @@ spec fn misplacements_on(
 }
 
 // How many page numbers the pages take.
-pub spec fn length(panels: [Footprint], pages: [Page]) -> Int {
+pub spec fn length(panels: [Footprint], pages: [PlannedPage]) -> Int {
   pages.sum(page => width(panels, page.first))
 }
 
@@ -188,7 +188,7 @@ proof fn same_faults(
 }
 
 // A page adds its own rating to that of the pages before or after it.
-pub proof fn adds_up(panels: [Footprint], pages: [Page], page: Page, limits: Limits) {
+pub proof fn adds_up(panels: [Footprint], pages: [PlannedPage], page: PlannedPage, limits: Limits) {
   spec own = rating_on(panels, page.first, page.end, page.number % 2 == 0, limits)
   claim rating(panels, pages + [page], limits) == added(rating(panels, pages, limits), own)
   claim rating(panels, [page] + pages, limits) == added(own, rating(panels, pages, limits))
@@ -196,7 +196,7 @@ pub proof fn adds_up(panels: [Footprint], pages: [Page], page: Page, limits: Lim
   misplacements_follow(panels, pages, page)
 }
 
-proof fn misplacements_follow(panels: [Footprint], pages: [Page], page: Page) {
+proof fn misplacements_follow(panels: [Footprint], pages: [PlannedPage], page: PlannedPage) {
   decreases pages.size
   claim misplacements(panels, pages + [page])
     == misplacements(panels, pages)

@@ -16,15 +16,15 @@ pub fn plan_to_count(
   limits: Limits,
   first_page: Positive,
   count: PageCount,
-) -> List<Page> {
+) -> List<PlannedPage> {
   claim is_division(panels, result, limits, first_page)
-  claim every other: List<Page> {
+  claim every other: List<PlannedPage> {
     if is_division(panels, other, limits, first_page) {
       is_as_near(length(panels, result), length(panels, other), count)
     }
   }
 
-  claim every other: List<Page> {
+  claim every other: List<PlannedPage> {
     if is_division(panels, other, limits, first_page)
         and length(panels, other) == length(panels, result) {
       is_no_worse(rating(panels, result, limits), rating(panels, other, limits))
@@ -40,13 +40,13 @@ pub fn plan_to_count(
   best = best_endings(panels, limits, fewest, total - fewest[0], end_page)
   proof has_ending(panels, limits, fewest, total - fewest[0], end_page, best, 0, total)
   spec least = expected(best, 0, total)
-  prove every other: List<Page> {
+  prove every other: List<PlannedPage> {
     if is_division(panels, other, limits, first_page) {
       fewest[0] <= length(panels, other) <= most
         and if length(panels, other) == total { is_no_worse(least, rating(panels, other, limits)) }
     }
   } by {
-    no_fitting_is_better(
+    none_of_that_length_is_better(
       panels,
       limits,
       fewest,
@@ -58,14 +58,14 @@ pub fn plan_to_count(
     )
   }
 
-  var pages = List<Page>(), first: Size = 0, number: Int = first_page
+  var pages = List<PlannedPage>(), first: Size = 0, number: Int = first_page
   while first < panels.size {
     invariant if pages.size == 0 {
       first == 0 and number == first_page
     } else {
       pages[0].first == 0
         and pages[0].number == first_page
-        and follows(panels, pages[pages.size - 1], Page { number, first, end: first })
+        and follows(panels, pages[pages.size - 1], PlannedPage { number, first, end: first })
     }
 
     invariant length(panels, pages) == number - first_page
@@ -85,8 +85,8 @@ pub fn plan_to_count(
       ending(best, first, end_page - number),
     )
     choice = best[first].taking(end_page - number) else panic("that length has a plan")
-    proof preferences.adds_up(panels, pages, Page { number, first, end: choice.end }, limits)
-    pages.push(Page { number, first, end: choice.end })
+    proof preferences.adds_up(panels, pages, PlannedPage { number, first, end: choice.end }, limits)
+    pages.push(PlannedPage { number, first, end: choice.end })
     number += layout.pages_taken(panels[first].scale)
     first = choice.end
   }
@@ -363,14 +363,14 @@ proof fn has_ending(
   }
 }
 
-proof fn no_fitting_is_better(
+proof fn none_of_that_length_is_better(
   panels: [Footprint],
   limits: Limits,
   fewest: [Int],
   spare: Int,
   end_page: Int,
   best: [Endings],
-  pages: [Page],
+  pages: [PlannedPage],
   first_page: Int,
 ) {
   require is_fewest(panels, limits, fewest, 0),
@@ -385,7 +385,17 @@ proof fn no_fitting_is_better(
 
   if pages.size > 0 {
     length_is_between(panels, limits, fewest, pages, first_page, 0)
-    no_fitted_ending_is_better(panels, limits, fewest, spare, end_page, best, pages, first_page, 0)
+    no_ending_of_that_length_is_better(
+      panels,
+      limits,
+      fewest,
+      spare,
+      end_page,
+      best,
+      pages,
+      first_page,
+      0,
+    )
   }
 }
 
@@ -393,7 +403,7 @@ proof fn length_is_between(
   panels: [Footprint],
   limits: Limits,
   fewest: [Int],
-  pages: [Page],
+  pages: [PlannedPage],
   first_page: Int,
   from: Int,
 ) {
@@ -409,14 +419,14 @@ proof fn length_is_between(
   }
 }
 
-proof fn no_fitted_ending_is_better(
+proof fn no_ending_of_that_length_is_better(
   panels: [Footprint],
   limits: Limits,
   fewest: [Int],
   spare: Int,
   end_page: Int,
   best: [Endings],
-  pages: [Page],
+  pages: [PlannedPage],
   first_page: Int,
   from: Int,
 ) {
@@ -448,7 +458,7 @@ proof fn no_fitted_ending_is_better(
     )
     if from + 1 < pages.size {
       prove follows(panels, page, pages[from + 1])
-      no_fitted_ending_is_better(
+      no_ending_of_that_length_is_better(
         panels,
         limits,
         fewest,
