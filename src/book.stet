@@ -18,6 +18,10 @@ pub data Miss { pages: Int, asked: PageCount }
 
 pub fn Page.is_spread(self) -> Bool { @panels.any(placed => placed.panel.scale is :spread) }
 
+pub fn Page.pages_taken(self) -> Int { layout.pages_taken(@panels[0].panel.scale) }
+
+pub fn Page.last_number(self) -> Int { @number + @pages_taken() - 1 }
+
 // The line of the scene that this page opens.
 pub fn Page.scene(self) -> Text? { @panels.first()?.panel.scene }
 
@@ -180,7 +184,7 @@ fn Page.mark_miss(edit self, first_page: Int, total: Int, asked: PageCount) {
 
   conflict = Conflict.missed_count(Miss { pages: total, asked })
   before = @number - first_page
-  after = before + layout.pages_taken(@panels[0].panel.scale)
+  after = before + @pages_taken()
   if before <= asked < after {
     @panels[0].conflicts.push(conflict)
   } else if after == total and total < asked {

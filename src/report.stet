@@ -42,7 +42,7 @@ fn thumbnail(page: Page) -> Text {
 }
 
 fn totals(book: Book) -> Text {
-  pages = book.pages.sum(page => if page.is_spread() { 2 } else { 1 })
+  pages = book.pages.sum(page => page.pages_taken())
   panels = book.pages.sum(page => page.panels.size)
   conflict_count = conflicts(book).size
   "{pages.with_noun("page")}, {panels.with_noun("panel")}, {conflict_count.with_noun("conflict")}"

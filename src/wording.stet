@@ -5,7 +5,7 @@ import ./script { Panel }
 
 // Such as "3", or "4-5" for a spread.
 pub fn page_numbers(page: Page) -> Text {
-  if page.is_spread() { "{page.number}-{page.number + 1}" } else { "{page.number}" }
+  if page.is_spread() { "{page.number}-{page.last_number()}" } else { "{page.number}" }
 }
 
 pub fn side(page: Page) -> Str {
@@ -33,7 +33,7 @@ pub fn explain(conflict: Conflict, page: Page, at: Int, limits: Limits) -> Text 
       "this reveal opens page {page.number}, a right-hand page, so no page turn hides it"
     :early_reveal => "this reveal is panel {at + 1} of page {page.number}, so no page turn hides it"
     :split_spread =>
-      "this spread is on pages {page.number} and {page.number + 1}, which don't face each other"
+      "this spread is on pages {page.number} and {page.last_number()}, which don't face each other"
     :too_many_words => "this panel has {panel.spoken_words()} spoken words by itself, and the limit is {book.words_allowed(panel, limits)}"
     :missed_count(miss) => {
       bound = if miss.pages > miss.asked { "needs at least" } else { "fills at most" }
