@@ -1,5 +1,7 @@
 // The script in its pages, with the conflicts that the planner couldn't avoid.
-import ./layout { Footprint, Limits, PageCount, Positive }
+part proofs/book
+
+import ./layout { Footprint, Limits, PageCount, PlannedPage, Positive }
 import ./planner
 import ./preferences
 import ./script { Panel, Script }
@@ -42,115 +44,28 @@ pub fn paginate(
   first_page: Positive,
   count: PageCount? = none,
 ) -> Book {
+  spec outline = script.panels.map(panel => layout.footprint(panel))
+
   // No panel is lost, repeated, moved or changed, so each still has its own balloons.
   claim result.pages.flat_map(page => panels_on(page)) == script.panels
-  claim every page in result.pages {
-    is_honest(page, limits) and keeps_limits(panels_on(page), limits)
-  }
-
-  claim result.limits == limits
-  claim is_numbered(result.pages, first_page)
-  claim every page in result.pages { is_one_scene(panels_on(page)) }
+  claim result.limits == limits and is_numbered(result.pages, first_page)
+  claim every page in result.pages { keeps_rules(page, limits) }
 
   // The breaks are the planner's, which no others can better.
-  claim result.pages.map(page => page.panels.size)
-    == page_breaks(script.panels.map(panel => layout.footprint(panel)), limits, first_page, count)
-      .map(page => page.end - page.first)
+  claim has_breaks_of(result, page_breaks(outline, limits, first_page, count))
+  claim has_fewest_misplacements(result, outline, limits, first_page, count)
+  claim has_nearest_length(result, outline, limits, first_page, count)
 
-  // So the writer is told of no more early reveals and split spreads than any other breaks have.
-  // With a count, that's any others of the same length.
-  spec outline = script.panels.map(panel => layout.footprint(panel))
-  claim every other: List<layout.PlannedPage> {
-    if layout.is_division(outline, other, limits, first_page)
-        and (count is none or preferences.length(outline, other) == result.length()) {
-      result.pages.sum(page => misplacements_marked(page)) <= layout.misplaced(outline, other)
-    }
-  }
-
-  // The writer gets the pages that were asked for if any breaks allow it, and else the nearest
-  // count.
-  claim every other: List<layout.PlannedPage> {
-    if layout.is_division(outline, other, limits, first_page) and count is some(asked) {
-      preferences.is_as_near(result.length(), preferences.length(outline, other), asked)
-    }
-  }
-
+  // A book of another length is never passed as clean.
   claim every page in result.pages { marks_its_miss(page, first_page, result.length(), count) }
-
-  // A book of another length is never passed as clean, and is marked just once.
-  claim if count is some(asked) and script.panels.size > 0 {
-    result.pages.sum(page => misses_marked(page)) == (if result.length() == asked { 0 } else { 1 })
-      and (result.length() == asked or not result.is_clear())
-  }
+  claim if count is some(asked) and script.panels.size > 0 { marks_miss_once(result, asked) }
 
   footprints = script.panels.map(panel => layout.footprint(panel))
-  planned = page_breaks(footprints, limits, first_page, count)
-  total = planned.sum(page => layout.pages_taken(footprints[page.first].scale))
-  prove total == preferences.length(footprints, planned)
-  var pages = List<Page>()
-  for at, page in planned {
-    invariant pages.flat_map(done => panels_on(done))
-      == script.panels[..if at == 0 { 0 } else { planned[at - 1].end }]
+  plan = page_breaks(footprints, limits, first_page, count)
+  total = plan.sum(planned => layout.pages_taken(footprints[planned.first].scale))
+  pages = plan.map(planned => make_page(planned, script.panels, limits, first_page, total, count))
 
-    // Each finished page has its conflicts marked, and is within the limits.
-    invariant every done in pages {
-      is_honest(done, limits) and keeps_limits(panels_on(done), limits)
-    }
-
-    invariant pages.sum(done => misplacements_marked(done))
-      == layout.misplaced(footprints, planned[..at])
-
-    // The pages are numbered as the planner had them.
-    invariant pages.size == at
-    invariant every i in 0..at {
-      pages[i].number == planned[i].number
-        and pages[i].panels.size == planned[i].end - planned[i].first
-        and number_after(pages[i])
-          == planned[i].number + preferences.width(footprints, planned[i].first)
-    }
-
-    invariant every done in pages {
-      is_one_scene(panels_on(done)) and marks_its_miss(done, first_page, total, count)
-    }
-
-    invariant pages.sum(done => number_after(done) - done.number)
-      == preferences.length(footprints, planned[..at])
-    invariant if at < planned.size {
-      planned[at].number == first_page + preferences.length(footprints, planned[..at])
-    }
-
-    // A miss has been marked once the pages pass the count, or end short of it.
-    invariant if count is some(asked) {
-      is_told = asked < preferences.length(footprints, planned[..at])
-        or (0 < at == planned.size and total < asked)
-      pages.sum(done => misses_marked(done)) == if is_told { 1 } else { 0 }
-    }
-
-    prove layout.fits(footprints, page.first, page.end, limits)
-
-    // The pages so far and the rest make up the total, so only the last page reaches it.
-    prove planned[..at + 1] == planned[..at] + [page]
-    prove total
-      == preferences.length(footprints, planned[..at + 1])
-        + preferences.length(footprints, planned[at + 1..])
-    prove (preferences.length(footprints, planned[at + 1..]) == 0) == (at + 1 == planned.size)
-    proof panels_keep_limits(script.panels, footprints, page.first, page.end, limits)
-    proof misplacements_agree(script.panels, footprints, page, limits)
-    var filled = fill_page(page.number, script.panels[page.first..page.end], limits)
-    if count is some(asked) { filled.mark_miss(first_page, total, asked) }
-
-    // These keep the proof's search short.
-    prove panels_on(filled) == script.panels[page.first..page.end]
-    prove is_honest(filled, limits) and marks_its_miss(filled, first_page, total, count)
-    prove is_one_scene(panels_on(filled))
-    prove number_after(filled) == page.number + preferences.width(footprints, page.first)
-    prove misplacements_marked(filled)
-      == layout.misplaced_on(footprints, page.first, page.end, page.number % 2 == 0)
-    pages.push(filled)
-  }
-
-  prove planned[..planned.size] == planned
-  proof miss_is_a_conflict(pages)
+  proof pages_follow_plan(script.panels, footprints, plan, pages, limits, first_page, total, count)
   Book { title: script.title, limits, pages }
 }
 
@@ -159,9 +74,68 @@ fn page_breaks(
   limits: Limits,
   first_page: Positive,
   count: PageCount?,
-) -> List<layout.PlannedPage> {
+) -> List<PlannedPage> {
   asked = count else return planner.plan(panels, limits, first_page)
   planner.plan_to_count(panels, limits, first_page, asked)
+}
+
+// Puts its panels on a planned page, and marks their conflicts. The story takes `total` pages.
+fn make_page(
+  planned: PlannedPage,
+  panels: [Panel],
+  limits: Limits,
+  first_page: Int,
+  total: Int,
+  count: PageCount?,
+) -> Page {
+  claim is_made_from(result, planned, panels, limits, first_page, total, count)
+
+  var page = fill_page(planned.number, panels[planned.first..planned.end], limits)
+  if count is some(asked) { page.mark_miss(first_page, total, asked) }
+  page
+}
+
+fn fill_page(number: Int, panels: [Panel], limits: Limits) -> Page {
+  claim result.number == number and panels_on(result) == panels
+  claim is_honest(result, limits)
+  claim misplacements_marked(result) == misplacements_among(panels, number)
+  claim every placed in result.panels {
+    every conflict in placed.conflicts { conflict is not :missed_count(_) }
+  }
+
+  var placed = List<Placed>()
+  for at, panel in panels {
+    // This keeps the proof's search short.
+    invariant placed.sum(
+      done => done.conflicts.count(conflict => conflict is :early_reveal | :split_spread)
+    ) == misplacements_among(panels[..at], number)
+
+    follows_turn = at == 0 and layout.is_left_hand(number)
+    prove misplacements_among(panels[..at + 1], number)
+      == misplacements_among(panels[..at], number)
+        + (if panel.is_reveal and not follows_turn { 1 } else { 0 })
+        + (if panel.scale is :spread and not follows_turn { 1 } else { 0 })
+    placed.push(Placed { panel, conflicts: conflicts_of(panel, follows_turn, limits) })
+  }
+
+  Page { number, panels: placed }
+}
+
+fn conflicts_of(panel: Panel, follows_turn: Bool, limits: Limits) -> List<Conflict> {
+  claim result.count(conflict => conflict is :early_reveal | :split_spread)
+    == (if panel.is_reveal and not follows_turn { 1 } else { 0 })
+      + (if panel.scale is :spread and not follows_turn { 1 } else { 0 })
+
+  var conflicts = List<Conflict>()
+  if panel.is_reveal and not follows_turn { conflicts.push(:early_reveal) }
+  if panel.scale is :spread and not follows_turn { conflicts.push(:split_spread) }
+  if panel.spoken_words() > words_allowed(panel, limits) { conflicts.push(:too_many_words) }
+  conflicts
+}
+
+// For a panel that has its page or its spread to itself.
+pub fn words_allowed(panel: Panel, limits: Limits) -> Int {
+  limits.words * layout.pages_taken(panel.scale)
 }
 
 // Marks the first panel that's beyond the count, or the last of a story that falls short, if it's
@@ -192,12 +166,62 @@ fn Page.mark_miss(edit self, first_page: Int, total: Int, asked: PageCount) {
   }
 }
 
+// The rest are the terms that the claims use. Their lemmas are in proofs/book.stet.
+
 pub spec fn Book.length(self) -> Int { @pages.sum(page => number_after(page) - page.number) }
 
 pub spec fn Book.is_clear(self) -> Bool {
   every page in @pages {
     every placed in page.panels { placed.conflicts.size == 0 }
   }
+}
+
+spec fn keeps_rules(page: Page, limits: Limits) -> Bool {
+  is_honest(page, limits)
+    and keeps_limits(panels_on(page), limits)
+    and is_one_scene(panels_on(page))
+}
+
+spec fn has_breaks_of(book: Book, plan: [PlannedPage]) -> Bool {
+  book.pages.map(page => page.panels.size) == plan.map(page => page.end - page.first)
+}
+
+// The writer is told of no more early reveals and split spreads than any other breaks have. With a
+// count, that's any others of the same length.
+spec fn has_fewest_misplacements(
+  book: Book,
+  outline: [Footprint],
+  limits: Limits,
+  first_page: Int,
+  count: PageCount?,
+) -> Bool {
+  every other: List<PlannedPage> {
+    if layout.is_division(outline, other, limits, first_page)
+        and (count is none or preferences.length(outline, other) == book.length()) {
+      book.pages.sum(page => misplacements_marked(page)) <= layout.misplaced(outline, other)
+    }
+  }
+}
+
+// The writer gets the pages that were asked for if any breaks allow it, and else the nearest count.
+spec fn has_nearest_length(
+  book: Book,
+  outline: [Footprint],
+  limits: Limits,
+  first_page: Int,
+  count: PageCount?,
+) -> Bool {
+  every other: List<PlannedPage> {
+    if layout.is_division(outline, other, limits, first_page) and count is some(asked) {
+      preferences.is_as_near(book.length(), preferences.length(outline, other), asked)
+    }
+  }
+}
+
+// A book of another length has a conflict, and is marked just once.
+spec fn marks_miss_once(book: Book, asked: Int) -> Bool {
+  book.pages.sum(page => misses_marked(page)) == (if book.length() == asked { 0 } else { 1 })
+    and (book.length() == asked or not book.is_clear())
 }
 
 spec fn panels_on(page: Page) -> [Panel] { page.panels.map(placed => placed.panel) }
@@ -276,125 +300,4 @@ spec fn misses_marked(page: Page) -> Int { page.panels.sum(placed => misses_of(p
 
 spec fn misses_of(placed: Placed) -> Int {
   placed.conflicts.count(conflict => conflict is :missed_count(_))
-}
-
-fn fill_page(number: Int, panels: [Panel], limits: Limits) -> Page {
-  claim result.number == number and panels_on(result) == panels
-  claim is_honest(result, limits)
-  claim misplacements_marked(result) == misplacements_among(panels, number)
-  claim every placed in result.panels {
-    every conflict in placed.conflicts { conflict is not :missed_count(_) }
-  }
-
-  var placed = List<Placed>()
-  for at, panel in panels {
-    // This keeps the proof's search short.
-    invariant placed.sum(
-      done => done.conflicts.count(conflict => conflict is :early_reveal | :split_spread)
-    ) == misplacements_among(panels[..at], number)
-
-    follows_turn = at == 0 and layout.is_left_hand(number)
-    prove misplacements_among(panels[..at + 1], number)
-      == misplacements_among(panels[..at], number)
-        + (if panel.is_reveal and not follows_turn { 1 } else { 0 })
-        + (if panel.scale is :spread and not follows_turn { 1 } else { 0 })
-    placed.push(Placed { panel, conflicts: conflicts_of(panel, follows_turn, limits) })
-  }
-
-  Page { number, panels: placed }
-}
-
-fn conflicts_of(panel: Panel, follows_turn: Bool, limits: Limits) -> List<Conflict> {
-  claim result.count(conflict => conflict is :early_reveal | :split_spread)
-    == (if panel.is_reveal and not follows_turn { 1 } else { 0 })
-      + (if panel.scale is :spread and not follows_turn { 1 } else { 0 })
-
-  var conflicts = List<Conflict>()
-  if panel.is_reveal and not follows_turn { conflicts.push(:early_reveal) }
-  if panel.scale is :spread and not follows_turn { conflicts.push(:split_spread) }
-  if panel.spoken_words() > words_allowed(panel, limits) { conflicts.push(:too_many_words) }
-  conflicts
-}
-
-// For a panel that has its page or its spread to itself.
-pub fn words_allowed(panel: Panel, limits: Limits) -> Int {
-  limits.words * layout.pages_taken(panel.scale)
-}
-
-// The limits that the planner kept for the footprints hold for the panels themselves.
-proof fn panels_keep_limits(
-  panels: [Panel],
-  footprints: [Footprint],
-  first: Int,
-  end: Int,
-  limits: Limits,
-) {
-  require footprints.size == panels.size, layout.fits(footprints, first, end, limits)
-  require every i in 0..panels.size {
-    footprints[i].scale == panels[i].scale and footprints[i].words == panels[i].spoken_words()
-  }
-
-  claim keeps_limits(panels[first..end], limits)
-
-  sums_agree(panels[first..end], footprints[first..end], limits)
-}
-
-proof fn sums_agree(panels: [Panel], footprints: [Footprint], limits: Limits) {
-  require footprints.size == panels.size
-  require every i in 0..panels.size {
-    footprints[i].scale == panels[i].scale and footprints[i].words == panels[i].spoken_words()
-  }
-
-  decreases panels.size
-
-  spec space = panels.sum(panel => layout.space_taken(panel.scale, limits.space))
-  claim space == footprints.sum(panel => layout.space_taken(panel.scale, limits.space))
-  claim panels.sum(panel => panel.spoken_words()) == footprints.sum(panel => panel.words)
-  claim space >= panels.size
-  claim every panel in panels {
-    space >= layout.space_taken(panel.scale, limits.space) + panels.size - 1
-  }
-
-  if panels.size > 0 { sums_agree(panels[1..], footprints[1..], limits) }
-}
-
-// What the planner counts as misplaced on a page is what the book marks there.
-proof fn misplacements_agree(
-  panels: [Panel],
-  footprints: [Footprint],
-  page: layout.PlannedPage,
-  limits: Limits,
-) {
-  require footprints.size == panels.size, layout.fits(footprints, page.first, page.end, limits)
-  require keeps_limits(panels[page.first..page.end], limits)
-  require every i in 0..panels.size {
-    footprints[i].scale == panels[i].scale and footprints[i].is_reveal == panels[i].is_reveal
-  }
-
-  claim misplacements_among(panels[page.first..page.end], page.number)
-    == layout.misplaced_on(footprints, page.first, page.end, page.number % 2 == 0)
-
-  spec rest = panels[page.first + 1..page.end]
-  prove panels[page.first..page.end] == [panels[page.first]] + rest
-
-  // Only the opener can be a spread, since a spread shares with nothing.
-  prove rest.count(panel => panel.scale is :spread) == 0
-  reveals_agree(rest, footprints[page.first + 1..page.end])
-}
-
-proof fn reveals_agree(panels: [Panel], footprints: [Footprint]) {
-  require footprints.size == panels.size
-  require every i in 0..panels.size { footprints[i].is_reveal == panels[i].is_reveal }
-  decreases panels.size
-  claim panels.count(panel => panel.is_reveal) == footprints.count(panel => panel.is_reveal)
-
-  if panels.size > 0 { reveals_agree(panels[1..], footprints[1..]) }
-}
-
-proof fn miss_is_a_conflict(pages: [Page]) {
-  claim if every page in pages {
-    every placed in page.panels { placed.conflicts.size == 0 }
-  } {
-    pages.sum(page => misses_marked(page)) == 0
-  }
 }
