@@ -5,15 +5,16 @@ import unicode
 pub data Span { text: Text, is_bold: Bool = false, is_italic: Bool = false }
 
 pub type Dialogue {
-  pub readonly as_typed: Text,  // but with a \ before each footnote mark
+  // The text with its asterisks and escapes. A footnote mark has its \ here, typed or not.
+  pub readonly with_markup: Text,
   pub readonly spans: List<Span>,
   // As in "un**believ**able", which can't be told from a curse such as "m*therf*cker".
   pub readonly has_emphasis_in_word: Bool,
 }
-  // The spans, which HTML shows, have the letters and the emphasis of the text that was typed.
-  claim letters_in(@spans) == lettering(@as_typed.chars.remaining(), false, false)
+  // The spans, which HTML shows, have the letters and the emphasis that the markup calls for.
+  claim letters_in(@spans) == lettering(@with_markup.chars.remaining(), false, false)
   // No asterisk is dropped as the start of italics that never end.
-  claim not has_unpaired_asterisk(@as_typed.chars.remaining())
+  claim not has_unpaired_asterisk(@with_markup.chars.remaining())
 
 pub table EmphasisError | message: Str {
   unclosed              | `this emphasis is never closed. For a plain asterisk, write \*`
@@ -24,7 +25,7 @@ pub table EmphasisError | message: Str {
 // Reads *italic*, **bold** and ***both***. An asterisk that isn't clearly emphasis is refused,
 // since a guess could drop it from a curse such as "f**k this s**t".
 pub fn parse(text: Str) -> Dialogue {
-  claim if succeeds { result.as_typed == text }
+  claim if succeeds { result.with_markup == text }
   claim if not text.chars.remaining().has('*') { succeeds }
   claim if escapes_each_asterisk(text.chars.remaining()) { succeeds }
 
@@ -101,7 +102,7 @@ pub fn parse(text: Str) -> Dialogue {
 
   if is_stressed(span) { fail EmphasisError.unclosed }
   if not span.text.is_empty() { spans.push(span) }
-  Dialogue { as_typed: text, spans, has_emphasis_in_word }
+  Dialogue { with_markup: text, spans, has_emphasis_in_word }
 }
 
 pub spec data Letter { char: Char, is_bold: Bool, is_italic: Bool }

@@ -12,7 +12,7 @@ pub fn parse(text: Str, is_caption: Bool) -> Dialogue {
       any at_end in [false, true] {
         (if at_start { is_caption and is_first_mark(typed) })
           and (if at_end { is_final_mark(typed) })
-          and result.as_typed.chars.remaining()
+          and result.with_markup.chars.remaining()
             == marked(typed[Int(at_start)..typed.size - Int(at_end)], at_start, at_end)
       }
     }
@@ -23,11 +23,12 @@ pub fn parse(text: Str, is_caption: Bool) -> Dialogue {
 
   // A balloon's only asterisk is always a mark, if it's in a mark's place.
   claim if is_final_mark(typed) and not typed[..typed.size - 1].has('*') {
-    succeeds and result.as_typed.chars.remaining() == marked(typed[..typed.size - 1], false, true)
+    succeeds
+      and result.with_markup.chars.remaining() == marked(typed[..typed.size - 1], false, true)
   }
 
   claim if is_caption and is_first_mark(typed) and not typed[1..].has('*') {
-    succeeds and result.as_typed.chars.remaining() == marked(typed[1..], true, false)
+    succeeds and result.with_markup.chars.remaining() == marked(typed[1..], true, false)
   }
 
   proof lone_asterisk_is_unpaired(typed)
@@ -40,7 +41,7 @@ pub fn parse(text: Str, is_caption: Bool) -> Dialogue {
     }
   }
 
-  if as_emphasis.as_typed == text { return as_emphasis }
+  if as_emphasis.with_markup == text { return as_emphasis }
 
   // The last asterisk was taken for the mark, but the first may do as well, as in *Ed.--*Keeper*.
   as_mark = dialogue.parse(`\` + text) catch _ { return as_emphasis }
@@ -99,9 +100,9 @@ pub proof fn marks_add_only_asterisks(
   at_start: Bool,
   at_end: Bool,
 ) {
-  spec words = bare.as_typed.chars.remaining()
+  spec words = bare.with_markup.chars.remaining()
 
-  require noted.as_typed.chars.remaining() == marked(words, at_start, at_end)
+  require noted.with_markup.chars.remaining() == marked(words, at_start, at_end)
   require if at_end { words.last() is not some('\\') }
 
   claim characters_of(noted) == asterisk_if(at_start) + characters_of(bare) + asterisk_if(at_end)

@@ -45,12 +45,12 @@ test "a caption's first asterisk needs its backslash if it's double, or before a
 }
 
 test "a caption may have a mark at each end, if they don't read as italics" {
-  expect in_caption("*See *Keeper* #3.*").as_typed == `\*See *Keeper* #3.\*`
+  expect in_caption("*See *Keeper* #3.*").with_markup == `\*See *Keeper* #3.\*`
 }
 
 test "a mark that could be at either end is where it leaves whole words in italic" {
-  expect in_caption("*Paris*.*").as_typed == `*Paris*.\*`
-  expect in_caption("*Ed.--*Keeper*").as_typed == `\*Ed.--*Keeper*`
+  expect in_caption("*Paris*.*").with_markup == `*Paris*.\*`
+  expect in_caption("*Ed.--*Keeper*").with_markup == `\*Ed.--*Keeper*`
   expect in_caption(each("*Holy sh*t.*", "*Wait...*--no*")) fails :unclosed
 }
 

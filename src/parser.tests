@@ -58,19 +58,20 @@ test "a script has a title, and panels with description and balloons" {
 
 test "a balloon's text may start on the next line, and go on past a comment" {
   read = parse("PANEL\n  @MARA:\n\tOpen the\n// which?\n    \\PANEL.")
-  expect read.panels.size == 1 and read.panels[0].balloons[0].dialogue.as_typed == "Open the PANEL."
+  expect read.panels.size == 1
+    and read.panels[0].balloons[0].dialogue.with_markup == "Open the PANEL."
 }
 
 test "a balloon of any type may end its last line with a footnote mark" {
   read = parse("PANEL\n@A ({each(Kind.all).name}): Not since\n  Paris.*  \n// Issue 3?")
-  expect read.panels[0].balloons[0].dialogue.as_typed == `Not since Paris.\*`
+  expect read.panels[0].balloons[0].dialogue.with_markup == `Not since Paris.\*`
   expect mistakes_in("PANEL\n@A: Paris.{each("*\n  Remember?", "\n  *")}")
     == [(2, :bad_emphasis(:stray))]
 }
 
 test "only a caption may start with a footnote mark" {
   read = parse("PANEL\n@{each("CAPTION", "EDITOR (caption)")}:{each("", " ", "\n  ")}*See 3.")
-  expect read.panels[0].balloons[0].dialogue.as_typed == `\*See 3.`
+  expect read.panels[0].balloons[0].dialogue.with_markup == `\*See 3.`
   expect mistakes_in("PANEL\n@CAPTION: See\n  *3.") == [(2, :bad_emphasis(:unclosed))]
   for kind in Kind.all.filter(kind => kind != :caption) {
     expect mistakes_in("PANEL\n@A ({kind.name}): *See 3.") == [(2, :bad_emphasis(:unclosed))]
@@ -104,7 +105,7 @@ test "a line joins a balloon just when it's further in with tabs of both four an
     for below in indents {
       text = "PANEL\n{above}@A: one\n{below}{escape}two"
       if [4, 8].all(width => shown_at(below, width) > shown_at(above, width)) {
-        expect parse(text).panels[0].balloons[0].dialogue.as_typed == "one two"
+        expect parse(text).panels[0].balloons[0].dialogue.with_markup == "one two"
       } else {
         told =
           mistakes_in(text).map(((line, problem)) => (line, problem.message().contains("tabs")))
@@ -295,7 +296,8 @@ test "a scene whose first heading is mistyped has just that mistake" {
 test "a scene's line that's indented under a balloon is refused, unless it's escaped" {
   expect mistakes_in("PANEL\n@A: The\n  SCENE!\n{each("", "PANEL", "@B: What?")}")
     == [(3, :heading_in_balloon)]
-  expect parse("PANEL\n@A: The\n  \\SCENE!").panels[0].balloons[0].dialogue.as_typed == "The SCENE!"
+  expect parse("PANEL\n@A: The\n  \\SCENE!").panels[0].balloons[0].dialogue.with_markup
+    == "The SCENE!"
   expect parse("PANEL\n@A: Go.\n\n  SCENE\nPANEL").panels[1].scene == "SCENE"
 }
 
@@ -328,7 +330,7 @@ test "each balloon stays with its panel, and only what's spoken is counted" (
 
     panel = panels[p]
     expect panel.scale == typed.scale and panel.is_reveal == typed.is_reveal
-    expect panel.balloons.map(balloon => (balloon.kind, balloon.dialogue.as_typed)) == expected
+    expect panel.balloons.map(balloon => (balloon.kind, balloon.dialogue.with_markup)) == expected
     expect panel.description.size == typed.entries.size - expected.size
     expect panel.spoken_words() == 2 * expected.count(((kind, _)) => kind != :sfx)
   }

@@ -1,5 +1,5 @@
-// Shows a document as plain text. Dialogue is left as it was typed, asterisks and all, and isn't
-// wrapped, so that a letterer can copy a balloon in one piece.
+// Shows a document as plain text. Dialogue keeps its asterisks, with a \ before each footnote mark,
+// and isn't wrapped, so that a letterer can copy a balloon in one piece.
 import ./documents { Document }
 
 // A document's second line, which tells its reader what the asterisks mean.
@@ -14,7 +14,7 @@ pub fn render(document: Document) -> Text {
       :scene(heading) | :panel(heading) => "\n{heading}\n"
       :conflict(message) => "  !! CONFLICT: {message}\n"
       :remark(line) | :description(line) => "  {line}\n"
-      :balloon(balloon) => "    {balloon.number}. {balloon.label}: {balloon.dialogue.as_typed}\n"
+      :balloon(balloon) => "    {balloon.number}. {balloon.label}: {balloon.dialogue.with_markup}\n"
     })
   }
 

@@ -69,7 +69,7 @@ test "every short line has a speaker just when its first colon isn't inside a nu
       == (line, if has_speaker { [true] } else { [] })
     if has_speaker {
       balloon = parser.parse("PANEL\n@{line}").panels[0].balloons[0]
-      expect balloon.speaker == before.trim() and balloon.dialogue.as_typed == after.trim()
+      expect balloon.speaker == before.trim() and balloon.dialogue.with_markup == after.trim()
     } else {
       expect syntax.read_line("@{line}") fails :bad_cue
     }
