@@ -2,7 +2,8 @@
 // out, and the balloon is then read as usual.
 import ./dialogue { Dialogue, EmphasisError, Letter, Span, lettering }
 
-// An asterisk that reads as emphasis stays emphasis, so *Run!* has no mark, even in a caption.
+// A balloon has the fewest marks that let the rest of its asterisks read as emphasis. So *Run!* has
+// none, even in a caption. Any balloon may end in a mark, and a caption may also start with one.
 pub fn parse(text: Str, is_caption: Bool) -> Dialogue {
   spec typed = text.chars.remaining()
 
@@ -32,30 +33,53 @@ pub fn parse(text: Str, is_caption: Bool) -> Dialogue {
   }
 
   proof lone_asterisk_is_unpaired(typed)
-  if not (is_caption and may_start_with_mark(text)) { return parse_with_final_mark(text) }
-
-  as_emphasis = parse_with_final_mark(text) catch error {
-    return parse_with_final_mark(`\` + text) catch other {
-      // A mark that's taken for emphasis makes the next asterisk look stray, and hides the mistake.
-      fail if error is :stray { other } else { error }
-    }
+  error = match reading_of(text) {
+    :accepted(unmarked) => return unmarked
+    :refused(error) => error
   }
 
-  if as_emphasis.with_markup == text { return as_emphasis }
+  match (is_caption and may_start_with_mark(text), before_final_mark(text)) {
+    (false, none) => fail error
+    (false, some(words)) => dialogue.parse(words + `\*`)
+    (true, none) => parse_with_first_mark(text, error)
+    (true, some(words)) => parse_with_either_mark(text, words + `\*`)
+  }
+}
 
-  // The last asterisk was taken for the mark, but the first may do as well, as in *Ed.--*Keeper*.
-  as_mark = dialogue.parse(`\` + text) catch _ { return as_emphasis }
-  match (as_emphasis.has_emphasis_in_word, as_mark.has_emphasis_in_word) {
-    (false, true) => as_emphasis
-    (true, false) => as_mark
+// One way to read a balloon's asterisks.
+type Reading = accepted(Dialogue) | refused(EmphasisError)
+
+fn reading_of(text: Str) -> Reading {
+  :accepted(dialogue.parse(text) catch error { return :refused(error) })
+}
+
+// For a caption that could have a mark at its start, its end or both. It has both only if neither
+// will do alone. `marked_at_end` is `text` with a \ before its last asterisk.
+fn parse_with_either_mark(text: Str, marked_at_end: Str) -> Dialogue {
+  match (reading_of(`\` + text), reading_of(marked_at_end)) {
+    (:accepted(at_start), :accepted(at_end)) => break_tie(at_start, at_end)
+    (:accepted(only), :refused(_)) | (:refused(_), :accepted(only)) => only
+    (:refused(_), :refused(error)) => parse_with_first_mark(marked_at_end, error)
+  }
+}
+
+// The mark is the one that leaves whole words in italic: the last in *Paris*.*, and the first in
+// *Ed.--*Keeper*.
+fn break_tie(take at_start: Dialogue, take at_end: Dialogue) -> Dialogue {
+  match (at_start.has_emphasis_in_word, at_end.has_emphasis_in_word) {
+    (false, true) => at_start
+    (true, false) => at_end
+    // A guess could stress the wrong words, so neither is taken for a mark. That leaves an asterisk
+    // without a partner, which is what this error says, and the \* that it asks for ends the tie.
     else => fail EmphasisError.unclosed
   }
 }
 
-fn parse_with_final_mark(text: Str) -> Dialogue {
-  dialogue.parse(text) catch error {
-    words = before_final_mark(text) else fail error
-    dialogue.parse(words + `\*`)
+// `unmarked_error` is why the text was refused with its first asterisk read as emphasis.
+fn parse_with_first_mark(text: Str, unmarked_error: EmphasisError) -> Dialogue {
+  dialogue.parse(`\` + text) catch error {
+    // A mark that's taken for emphasis makes the next asterisk look stray, and hides the mistake.
+    fail if unmarked_error is :stray { error } else { unmarked_error }
   }
 }
 
