@@ -116,8 +116,8 @@ fn Parser.add_line(edit self, line: Int, text: Str) {
         @open is none and @closed_indent.take() is some(above) and indent.is_past(above)
       @add_prose(line, indent, prose)
 
-      // What comes before the first panel is the title.
-      if not (@script.panels.is_empty() or syntax.is_escaped(text)) {
+      // A refused script gets no warnings, and nor does the title, which is before the first panel.
+      if @mistakes.is_empty() and not @script.panels.is_empty() and not syntax.is_escaped(text) {
         @script.prose.push(Prose { line, text: prose, is_second_paragraph })
       }
     }
