@@ -79,7 +79,6 @@ proof fn pages_follow_plan(
   }
 
   first_pages_add_up(panels, footprints, plan, pages, limits, first_page, total, count, plan.size)
-  prove plan[..plan.size] == plan and pages[..plan.size] == pages
   miss_is_a_conflict(pages)
 }
 
@@ -155,7 +154,6 @@ proof fn first_pages_add_up(
     first_pages_add_up(panels, footprints, plan, pages, limits, first_page, total, count, at)
     page_agrees(panels, footprints, plan, pages, limits, first_page, total, count, at)
     prove is_made_from(pages[at], plan[at], panels, limits, first_page, total, count)
-    prove plan[..done] == plan[..at] + [plan[at]] and pages[..done] == pages[..at] + [pages[at]]
 
     // The pages so far and the rest make up the total, so only the last page reaches it.
     prove total == length + preferences.length(footprints, plan[done..])
