@@ -1,86 +1,110 @@
 # pageturn
 
-Divides a comic script into pages, so that every reveal opens a left-hand page and every spread has
-facing pages. It writes an artist's script and a numbered lettering list.
+pageturn is a command for comics writers. It divides a script into pages, so that every surprise
+comes just after a page turn and every two-page spread is on facing pages. If no page breaks can do
+that, it tells you where the trouble is. It also writes a script for the artist and a numbered list
+of balloons for the letterer.
 
-    stet build -o pageturn
-    ./pageturn examples/keeper.txt --out issue-1
+## A first run
 
-That prints the plan, and writes `artist-script.txt` and `lettering-list.txt` in `issue-1`. Without
-`--out` it only prints the plan.
+This script is in `examples/door.txt`. Each `PANEL` line begins a panel, each `@` begins a balloon,
+and a panel's other lines describe its picture. The last panel is a spread, and is also a reveal,
+which readers mustn't see early.
 
-    Page  Side    Line  Words  Panels
-       1  right      3     16  [big]
-       2  left       8     15  [ ] [ ] [ ]
-       3  right     22     11  [ ] [ ] [ ]
-       4  left      34     11  [splash reveal]
-       5  right     39      2  [ ] [ ] [ ]
-     6-7  facing    50     12  [spread reveal]
-       8  left      55      2  [ ]
+```
+TITLE: The Door
 
-    8 pages, 13 panels, 0 conflicts
+PANEL big
+A cellar door, at the foot of the stairs.
+@MARA (whisper): Is **anyone** there?
 
-| Option | Default | |
+PANEL
+She turns the handle.
+@SFX: KREEE
+
+PANEL spread reveal
+An ocean, indoors.
+@CAPTION: She *knew* better.
+```
+
+Build the program, and run it on that script:
+
+```
+stet build -o pageturn
+./pageturn examples/door.txt --out issue-1
+```
+
+It prints the plan, which has a row for each page and a box for each panel. `Line` is where the page
+begins in your script, and `Words` counts its spoken words. Here the reveal starts on page 2, so the
+reader has to turn page 1 to see it.
+
+```
+Page  Side    Line  Words  Panels
+   1  right      3      3  [big] [ ]
+ 2-3  facing    11      3  [spread reveal]
+
+3 pages, 3 panels, 0 conflicts
+```
+
+It also writes `artist-script.txt` and `lettering-list.txt` in the folder `issue-1`. This is the
+first page of the lettering list, and the artist's script has the same with the descriptions added.
+
+```
+PAGE 1 (right): 2 panels, 3 words
+=================================
+
+Panel 1 (big)
+    1. MARA (whisper): Is **anyone** there?
+
+Panel 2
+    2. SFX: KREEE
+```
+
+There's a longer script to try in `examples/keeper.txt`.
+
+## Options
+
+| Option | Default | What it does |
 |-|-|-|
-| `--space N` | 6 | How many normal panels fill a page |
-| `--words N` | 150 | The most spoken words on a page. A spread may have twice as many |
-| `--first-page N` | 1 | The story's first page. Odd pages are on the right, so 2 starts on the left |
-| `--pages N` | | Make the story take exactly N pages, from 1 to 1,000. A spread counts as two |
-| `--html` | | Write `.html` documents, with real bold and italic in place of asterisks |
+| `--out FOLDER` | | Writes the two documents there. Without it, the plan is only printed. |
+| `--html` | | Writes `.html` documents, with real bold and italic in place of asterisks. |
+| `--space N` | 6 | Sets how many normal panels fill a page, up to 1,000. |
+| `--words N` | 150 | Sets the most spoken words on a page, up to a billion. A spread may have twice as many. |
+| `--first-page N` | 1 | Sets the story's first page, up to a billion. Odd pages are on the right, so 2 starts on the left. |
+| `--pages N` | | Makes the story take exactly N pages, from 1 to 1,000. A spread counts as two. |
 
 Give `-` as the script to read standard input.
 
-## What a run replaces
-
-A file with a document's name is replaced only if it's empty, or begins as these documents do. In
-text, that's any line and then the whole `In balloons:` line. In HTML, it's `<!doctype html>` and then
-`<meta charset="utf-8">`. Any other file, and any script that reads without errors, stops the run. It
-then writes neither document, prints no plan, names the file and exits with 2.
-
-**A document that you've edited is still replaced,** if it still begins that way, so keep your edits
-under another name.
-
-A run never removes the other format's documents, so `--html` leaves any earlier `.txt` ones as they
-were, and the other way round.
-
-Two runs at once into one folder can leave a document from each, and both may exit with 0. Each
-document is whole, but the two may not match, so let one run finish first.
+The exit code is 0 for a clean plan and 1 for conflicts. It's 2 for a script or an option that can't
+be read, or a file that's in the way. It's 3 if output couldn't be written, or a file that it would
+replace couldn't be checked. Errors, warnings, conflicts and hints go to standard error. If that
+can't be written, they're lost, and the exit code stays the same.
 
 ## Writing a script
 
-    TITLE: The Door
-    // A comment, which nobody else sees.
-
-    SCENE 1: The cellar
-    PANEL big
-    A cellar door. Any ordinary line is description.
-    @MARA (whisper, off): Is **anyone** there? A long balloon
-      goes on in an indented line.
-    @SFX: KREEE
-
-    PANEL spread reveal
-    An ocean, indoors.
-    @CAPTION: She *knew* better.
-
+- **A title** is optional, and goes on a `TITLE:` line before the first panel.
 - **Panels** begin with `PANEL` or `Panel`. Add `big` for half a page, `splash` for a whole one or
   `spread` for two, and `reveal` for a panel that mustn't be seen early. A line that only looks like
   a heading, such as `panel 2, reveal: The door opens.`, `DOUBLE-PAGE SPREAD` or `PAGE TWO`, is
   description, and gets a warning.
-- **Scenes** begin with `SCENE`, in capitals, and the rest of the line is free text. The next panel
-  always opens a page, on either side, and only blank lines and comments may come before it. The line
-  is shown at the end of that page's row in the plan, and in the artist's script. Scenes are optional,
-  and `Scene 2` is ordinary text, which gets a warning.
-- **Balloons** begin with `@`. In parentheses goes a type (`speech`, `thought`, `whisper`, `shout`,
-  `radio`, `song`, `caption` or `sfx`), and any notes for the letterer. `@CAPTION:` and `@SFX:` need
-  no speaker. Leave a blank line between a balloon and any description after it. If that
-  description is indented further than the `@`, you're warned that it won't be lettered. A colon
-  between two digits never ends a name, so `@MARA Meet me at 3:00.` is an error, and
-  `@GUARD 2: 9:00 sharp.` needs its space.
-- **Tabs** may be four or eight columns wide in your editor, so a balloon's next line has to be further
-  in than its `@` both ways. One tab under four spaces is an error.
-- **A forgotten `@`** gets a warning, as in `MARA (O.S.) (CONT'D): Run.` With the `@`, put those notes
-  in one pair of parentheses. The name has to be in capitals, or be `caption`, `sfx` or a speaker who
-  has an `@` somewhere else. So if Jon has none, `Jon: Run.` is description, with no warning.
+- **Scenes** begin with `SCENE`, in capitals, and the rest of the line is free text, as in
+  `SCENE 1: The cellar`. The next panel always opens a page, on either side, and only blank lines and
+  comments may come before it. The line is shown at the end of that page's row in the plan, and in the
+  artist's script. Scenes are optional, and `Scene 2` is ordinary text, which gets a warning.
+- **Balloons** begin with `@`, as in `@MARA (whisper, off): Over here.` In parentheses goes a type
+  (`speech`, `thought`, `whisper`, `shout`, `radio`, `song`, `caption` or `sfx`), and any notes for
+  the letterer. `@CAPTION:` and `@SFX:` need no speaker. A colon between two digits never ends a name,
+  so `@MARA Meet me at 3:00.` is an error, and `@GUARD 2: 9:00 sharp.` needs its space.
+- **A long balloon** goes on in lines that are indented further than its `@`. Tabs may be four or
+  eight columns wide in your editor, so those lines have to be further in both ways. One tab under
+  four spaces is an error.
+- **Description** is any ordinary line. Leave a blank line between a balloon and any description
+  after it. If that description is indented further than the `@`, you're warned that it won't be
+  lettered.
+- **A forgotten `@`** gets a warning, as in `MARA (O.S.) (CONT'D): Run.` With the `@`, those notes have
+  to be in one pair of parentheses, or the line is an error. For the warning, the name has to be in
+  capitals, or be `caption`, `sfx` or a speaker who has an `@` somewhere else. So if Jon has none,
+  `Jon: Run.` is description, with no warning.
 - **Emphasis** in a balloon is `*italic*`, `**bold**` or `***both***`. Write `\*` for an asterisk,
   since the two in `m*therf*cker` would be read as italic. Emphasis inside a word gets a warning,
   even where you mean it, as in `un**believ**able`.
@@ -92,20 +116,42 @@ document is whole, but the two may not match, so let one run finish first.
       @CAPTION: *See *Keeper* #3.
 
   A mark anywhere else still needs its `\`, and so does a double one. Asterisks that read as emphasis
-  stay emphasis, so `@CAPTION: *Meanwhile...*` is italic.
-- **A comment** takes a whole line. After other text, `//` is ordinary text, and is lettered.
-- **Spoken words** are those in balloons and captions, but not in sound effects. A sentence without
+  stay emphasis, so `@CAPTION: *Meanwhile...*` is italic, and `@CAPTION: *See issue 3.*` has no marks.
+- **A comment** begins with `//` and takes a whole line, which nobody else sees. After other text,
+  `//` is ordinary text, and is lettered.
+- **Spoken words** are those in balloons and captions, but not in sound effects. Spaces, dashes (`--`,
+  `–`, `—`) and ellipses separate words, and a word needs a letter or a digit. A sentence without
   spaces is one word, so `--words` hardly limits Chinese, Japanese or Thai.
 - **Right-to-left text** keeps its characters in order, but the HTML gives it no direction. So in
   Hebrew or Arabic, closing punctuation and a footnote mark after it may be shown on the wrong side.
 - **A `\` at the start of a line** makes it ordinary text, even if it goes on with `Panel`, `SCENE`
   or `@`. It also silences a warning about that line.
 
-## Fitting a page count
+## How the pages are chosen
+
+Panels may share a page within `--space` and `--words`, and no page is left blank. A normal
+panel takes 1 of the space. A big one takes half, rounded down, but at least 2 and at most the page.
+A splash or a spread shares with nothing.
+
+A reveal or a spread that doesn't open a left-hand page is a conflict. The planner looks first for the
+fewest of those, and will stretch a scene over another page to avoid one. After that it prefers, in
+order, fewer split spreads, later conflicts, fewer pages, and evenly shared room, which means the
+least sum of the squares of each page's spare room. A tie goes to the plan with fuller pages first.
+
+When no page breaks will do, it says so, and hints where another panel would help:
+
+    $ printf 'PANEL\nPANEL reveal\nPANEL reveal\n' | ./pageturn - > /dev/null
+    -:3: conflict: this reveal is panel 2 of page 2, so no page turn hides it
+    -:3: hint: add a panel just before this one, to make room for a page turn
+
+A panel that has too many words by itself is a conflict too. The documents are still written, with
+each conflict marked at its panel.
+
+## Meeting a page count
 
 `--pages` comes before everything that the planner prefers, even the fewest conflicts. The limits
 still hold, every scene still opens a page, and no page is blank. If no page breaks give that many
-pages, you get the nearest count that's possible, and a conflict:
+pages, you get the nearest count that's possible, and one conflict:
 
     $ printf 'SCENE 1: Dock\nPANEL\nPANEL\nSCENE 2: Roof\nPANEL\n' | ./pageturn - --pages 4
     Page  Side   Line  Words  Panels
@@ -116,8 +162,9 @@ pages, you get the nearest count that's possible, and a conflict:
     3 pages, 3 panels, 1 conflict
     -:5: conflict: the story fills at most 3 pages, but --pages is 4
 
-A story that's too long is marked at its first panel beyond the count. If the count spoils a reveal
-or a spread, a hint says how many pages the story takes without it.
+A story that's too short is marked at its last panel, and one that's too long at its first panel
+that's wholly or partly beyond the count. If the count spoils a reveal or a spread, a hint says how
+many pages the story takes without it.
 
 The hints to add a panel are at the same lines as without `--pages`. The planner tries them all
 together, with a normal, wordless panel directly above each of those lines, and below any scene's
@@ -130,103 +177,69 @@ Trying the hints plans the story a second time, so such a run can take twice as 
 many panels that the story doubles, it can be more: with `--pages 1000 --space 1000`, 10,000 reveals
 in a row took 6 s and not 2, and 600 took 1 s and not 0.1.
 
-## Conflicts
+## What a run replaces
 
-The planner stretches a scene over another page if that puts a reveal or a spread on the left. When
-no page breaks will do, it says so, and where another panel would help:
+A file with a document's name is replaced only if it's empty, or begins as that format's documents
+do. In text, that's any line and then the whole `In balloons:` line. In HTML, it's `<!doctype html>`
+and then `<meta charset="utf-8">`. Any other file stops the run, and so does the script that you
+named, or any script that reads without errors. The run then writes neither document, prints no plan,
+names the file and exits with 2. Another program could still change a file or a link just after this
+check.
 
-    $ printf 'PANEL\nPANEL reveal\nPANEL reveal\n' | ./pageturn - > /dev/null
-    -:3: conflict: this reveal is panel 2 of page 2, so no page turn hides it
-    -:3: hint: add a panel just before this one, to make room for a page turn
+**A document that you've edited is still replaced,** if it still begins that way, so keep your edits
+under another name.
 
-A panel that has too many words by itself is a conflict too. The documents are still written, with
-each conflict marked.
+A run never removes the other format's documents, so `--html` leaves any earlier `.txt` ones as they
+were, and the other way round.
 
-The exit code is 0 for a clean plan, 1 for conflicts, 2 for a script or an option that can't be
-read or a file that's in the way, and 3 if output couldn't be written.
+Two runs at once into one folder can leave a document from each, and both may exit with 0. Each
+document is whole, but the two may not match, so let one run finish first.
 
-## What's proved, and what's tested
+## What's proved
 
 The proofs begin once the script has been read into panels and balloons, and end before the results
-are turned into the text or HTML that you see. So reading and showing are only tested, for every rule
-below. In between, the proofs cover every input, in any run that finishes and has enough memory.
+become the text or HTML that you see. In between, they cover every input, in any run that finishes
+and has enough memory. `stet prove` checks them.
 
-Proved of the pages, for any panels and limits:
-- Every panel appears once, in order, with its own balloons, and no page is empty or skipped.
-- Panels that share a page are within both limits, and a splash or a spread shares with nothing. A
-  normal panel takes 1 of the space. A big one takes half, rounded down, but at least 2 and at most
-  the page.
-- Every scene's first panel opens a page.
-- With `--pages`, the story takes exactly that many if any page breaks allow it, and otherwise the
-  nearest number that any do.
-- A panel is marked as a conflict exactly when it's a reveal or a spread that doesn't open a
-  left-hand page, or has too many words by itself, or is where the count is missed. A missed count
-  is always marked, once, with the story's true length: at the first panel that's wholly or partly
-  beyond the count, or at the last panel of a story that's too short.
+- Every panel appears once, in order, with its own balloons, and no page is empty or skipped. Panels
+  that share a page are within both limits, a splash or a spread is alone, and every scene opens a page.
+- With `--pages`, the story takes that many if any page breaks allow it, or else the nearest number.
+- A panel is marked with a conflict exactly when it has one. A missed count is marked once, with the
+  story's true length.
+- No other page breaks that keep the limits and the scenes have fewer conflicts of reveals and
+  spreads, or are better by the other preferences. With `--pages`, that's among those of the same length.
+- Spoken words are counted as described above, so description and sound effects never count.
+- An accepted balloon keeps all its text and emphasis, and its italics are closed. One without
+  asterisks is never refused for its emphasis. Emphasis that starts or ends directly between two
+  visible letters or digits gets a warning.
+- A balloon's only asterisk is a footnote mark if it's in a mark's place. No asterisk anywhere else is
+  taken for one, and nor is any in a balloon whose asterisks all read as emphasis. A mark stays an
+  asterisk, where you typed it, and doesn't change the word count.
+- Both documents are made from a list of every page and panel in order, with each panel's conflicts
+  and balloons, which are numbered from 1 on each page.
+- The pages and the hints come from your script and options. A run saves nothing but those pages'
+  documents, and nothing for a script that it refuses. The rule for replacing files is checked on
+  every run, and no save skips that check.
+- A run that exits with 0 or 1, other than for `--help`, has printed the plan, saved any documents that
+  you asked for, and listed each conflict at its panel's line and the warnings in line order. It's 0
+  exactly when there's no conflict. Once the options are accepted, 2 and 3 have only the causes above.
 
-Proved of the choice of pages. "Other page breaks" are those that keep the limits and open a page at
-every scene, and with `--pages`, that also take as many pages as the plan does:
-- No other page breaks have fewer conflicts of reveals and spreads than are marked.
-- Of those with the same conflicts, none take fewer pages.
-- No other page breaks are better by the planner's preferences. After the fewest conflicts, those are
-  fewer split spreads, later conflicts, fewer pages, and then the least sum of the squares of each
-  page's spare room.
+## What's only tested
 
-Proved of the balloons:
-- A panel's spoken words are the words of all its balloons and captions, and nothing else, so never
-  its description or its sound effects. Spaces, dashes (`--`, `–`, `—`) and ellipses separate words,
-  and a word needs a letter or a digit.
-- A balloon that's accepted keeps all its text, in the bold or italic that you typed. Only the
-  asterisks of emphasis and the `\` of an escape are taken out.
-- Italics are always closed in a balloon that's accepted. For bold, that's only tested.
-- A balloon without asterisks is never refused for its emphasis.
-- A balloon's only asterisk is a footnote mark if it's at the end, or at a caption's start, as
-  described above. Among other asterisks, finding a mark is only tested.
-- No asterisk anywhere else is taken for a mark. Nor is any in a balloon whose asterisks all read as
-  emphasis, so `@CAPTION: *See issue 3.*` has no marks.
-- A mark that's found stays an asterisk, just where you typed it, and doesn't change the word count.
-- If asterisks directly between two visible letters or digits are taken for emphasis, that balloon
-  gets a warning.
+`stet test --scripts` runs the tests. Many of them put random scripts through the command, and compare
+its plan, conflicts and documents with a model.
 
-Proved of the documents:
-- Both are made from a list that has every page and panel in order. Under each panel are a mark for
-  each of its conflicts and the text of its balloons, numbered from 1 on each page.
-
-Proved of the command:
-- It lays out the pages that you get once, from the script that you named and the options that you
-  gave. The hints are worked out from those pages, and the same script and options.
-- It saves nothing but the documents of those pages, and nothing at all for a script that it refuses.
-- If it exits with 0 or 1, other than for `--help`, it has printed the plan, and saved both documents
-  if there's an `--out`. The code is 0 exactly when no panel has a conflict, so a warning doesn't
-  change it.
-- Such a run also lists each conflict at its panel's line, and the warnings in line order. Printing
-  those lists is only tested. If standard error can't be written, they're lost, and the exit code
-  stays the same.
-- Once the options are accepted, it exits with 2 only if the script can't be read or is refused, or
-  a file that mustn't be replaced is in the way, and with 3 only if a file or the output fails.
-
-Checked on every run:
-- That neither document would replace the named script, any file that reads as a script without
-  errors, or any file that has text and doesn't begin as a document does. It's proved that no save
-  skips this check, but another program could still change a file or a link just after it.
-
-Only tested, besides what's named above:
-- Reading the script. That includes finding the panels, their marks and the scenes, telling
-  description from dialogue, joining a balloon's lines, its speaker and type, the line numbers, and
-  which scripts and asterisks are refused.
-- Showing the results. That includes the page numbers, sides, word counts and conflicts as they're
-  printed, and that each balloon, with its label and emphasis, and each line of description reaches
-  the text or the HTML. Random scripts are run through the command, and their plan, conflicts and
-  documents are compared with a model.
-- That a footnote mark gets no warning, and that the plan is the same without the marks.
-- That a tie between plans goes to the one with fuller pages first, which is compared with trying
-  every division of short stories, at every count and with none.
-- The documents' file names, the options' defaults and ranges, where the hints point, and the hint
-  about the story without `--pages`.
-- That following the hints to add a panel leaves fewer conflicts just when they don't say otherwise.
-  Random scripts are run again with those panels added, at each count and with none.
-- The rest of the warnings: the one for a second paragraph, those for a missing `@` or a misplaced
-  heading, emphasis next to a symbol or an accent, the line that each names, and that none is given
-  without cause.
-- That the program's own documents begin as a later run expects, and that a file in the way is named.
-- That each document is whole after a kill, a power loss, a failing disk or two runs at once.
+- Reading the script is only tested. That covers panels, scenes, description, a balloon's lines,
+  speaker and type, the line numbers, and what's refused, such as bold that's never closed.
+- So is showing the results: the plan as it's printed, the lists of conflicts and warnings, and each
+  balloon and line of description in the text or the HTML.
+- Tests check that a footnote mark is found among other asterisks, gets no warning, and leaves the
+  plan as it was.
+- They check the other warnings, including emphasis next to a symbol or an accent, the line that each
+  warning names, and that none is given without cause.
+- They check what the hints say, where they point, and that adding those panels helps just when they
+  don't say otherwise.
+- They check the tie between plans, against every division of short stories, and the options' defaults
+  and ranges.
+- They check the documents' names, that a later run knows them by how they begin, that a file in the
+  way is named, and that each is whole after a kill, a power loss, a failing disk or two runs at once.
